@@ -1,0 +1,15 @@
+# Notes
+
+## Open questions
+1. **Do two trains that arrive in the same second both enter cautiously?** Here they do. The timetable doesn't say which is second, and this way the verdict can't depend on the order of its rows.
+2. **Can one train's cautious approach make another train cautious?** Here it can't. A track is "occupied" at an arrival if the timetable has another train standing on it then. So the first train stays as planned, even if the second one's approach begins before the first arrives. The two still have to fit from the moment that both hold the track.
+3. **Is "the gap between each pair" between neighbours?** Here it is, so three trains need two gaps. SPEC.md doesn't say where the gap comes from, so each track has its own.
+4. **May a train arrive in the second that another departs?** Here it may, and that's neither an overlap nor a cautious entry. A planner who wants a margin has to add it to the departure.
+
+## Rules that must always hold
+1. A timetable never passes if, at any instant, the trains on a track and the gaps between them need more than its usable length.
+2. Without permissive entry, a timetable never passes with two trains on one track at once.
+3. A train that enters an occupied track holds it from exactly the track's cautious-entry time before its arrival. Every other train holds it from its arrival.
+4. A timetable that passes comes back whole: no occupation is lost, added, or changed apart from its start.
+5. Every conflict is reported, and every reported conflict is real, with the right trains, track and times.
+6. Trains only share a track through the marked permissive check, and a build that forbids that check can't call it.
