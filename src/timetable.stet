@@ -1,0 +1,108 @@
+// What a planning tool gives the package, and the test that it makes sense.
+
+pub type Centimetres = Int
+
+// A time is counted from any origin that the caller likes, and may be before it.
+pub type Seconds = Int
+
+pub data Track {
+  name: Text,
+  usable_length: Centimetres,
+  // The space that has to be left between two neighbouring trains.
+  gap: Centimetres,
+  // How long before its arrival a train starts to hold this track, if it finds it occupied.
+  cautious_entry: Seconds,
+}
+
+// A train stands on the named track from its arrival up to, but not including, its departure.
+pub data Occupation {
+  train: Text,
+  track: Text,
+  length: Centimetres,
+  arrival: Seconds,
+  departure: Seconds,
+}
+
+// Input that can't be checked. The position is that of the record in its list, counted from 0.
+pub type InvalidInput = track(Size, TrackFault) | occupation(Size, OccupationFault)
+
+pub table TrackFault      | explanation: Str {
+  length_not_positive     | "its usable length has to be more than 0"
+  negative_gap            | "its gap can't be negative"
+  negative_cautious_entry | "its cautious-entry time can't be negative"
+  repeated_name           | "an earlier track has the same name"
+}
+
+pub table OccupationFault     | explanation: Str {
+  unknown_track               | "its track isn't among the tracks"
+  length_not_positive         | "its length has to be more than 0"
+  departure_not_after_arrival | "its departure has to be after its arrival"
+  arrival_out_of_range        | "a cautious entry would start before the earliest 64-bit time"
+}
+
+InvalidInput is Shown {
+  fn text(self) -> Text {
+    match self {
+      :track(position, fault) => "tracks[{position}]: {fault.explanation}"
+      :occupation(position, fault) => "occupations[{position}]: {fault.explanation}"
+    }
+  }
+}
+
+// Fails at the first bad track, or else at the first bad occupation.
+pub fn validate(tracks: [Track], occupations: [Occupation]) fails InvalidInput {
+  claim succeeds == is_valid(tracks, occupations)
+
+  var by_name = Map<Text, Track>()
+  for position, track in tracks {
+    invariant are_valid_tracks(tracks[..position]) and is_index_of(by_name, tracks[..position])
+
+    if track.fault() is some(fault) { fail :track(position, fault) }
+    if by_name.has(track.name) { fail :track(position, :repeated_name) }
+    by_name[track.name] = track
+  }
+
+  for position, occupation in occupations {
+    track = by_name.get(occupation.track) else fail :occupation(position, :unknown_track)
+    if occupation.fault(track) is some(fault) { fail :occupation(position, fault) }
+  }
+}
+
+fn Track.fault(self) -> TrackFault? {
+  if @usable_length <= 0 { return :length_not_positive }
+  if @gap < 0 { return :negative_gap }
+  if @cautious_entry < 0 { return :negative_cautious_entry }
+  none
+}
+
+fn Occupation.fault(self, track: Track) -> OccupationFault? {
+  if @length <= 0 { return :length_not_positive }
+
+  // An occupation that took no time would pass through any other train unnoticed.
+  if @departure <= @arrival { return :departure_not_after_arrival }
+  if @arrival.checked_sub(track.cautious_entry) is none { return :arrival_out_of_range }
+  none
+}
+
+pub spec fn is_valid(tracks: [Track], occupations: [Occupation]) -> Bool {
+  are_valid_tracks(tracks) and every occupation in occupations {
+    occupation.length > 0 and occupation.arrival < occupation.departure and any track in tracks {
+      track.name == occupation.track
+        and occupation.arrival - track.cautious_entry >= Int.min_value()
+    }
+  }
+}
+
+spec fn are_valid_tracks(tracks: [Track]) -> Bool {
+  every i, track in tracks {
+    track.usable_length > 0
+      and track.gap >= 0
+      and track.cautious_entry >= 0
+      and every j in 0..i { tracks[j].name != track.name }
+  }
+}
+
+spec fn is_index_of(by_name: Map<Text, Track>, tracks: [Track]) -> Bool {
+  (every track in tracks { by_name.get(track.name) == track })
+    and every name, track in by_name { track.name == name and tracks.has(track) }
+}
