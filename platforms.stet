@@ -5,6 +5,7 @@ pub module
 must be proved
 must not panic
 
+import ./src/rules
 import ./src/timetable
 
 pub type Centimetres = timetable.Centimetres
@@ -14,3 +15,5 @@ pub type Occupation = timetable.Occupation
 pub type InvalidInput = timetable.InvalidInput
 pub type TrackFault = timetable.TrackFault
 pub type OccupationFault = timetable.OccupationFault
+pub type Stay = rules.Stay
+pub type Breach = rules.Breach
