@@ -6,6 +6,7 @@ must be proved
 must not panic
 
 import ./src/rules
+import ./src/sweep
 import ./src/timetable
 
 pub type Centimetres = timetable.Centimetres
@@ -17,3 +18,4 @@ pub type TrackFault = timetable.TrackFault
 pub type OccupationFault = timetable.OccupationFault
 pub type Stay = rules.Stay
 pub type Breach = rules.Breach
+pub type Conflict = sweep.Conflict

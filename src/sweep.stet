@@ -1,0 +1,129 @@
+// Finds one track's conflicts, by following who holds it from each change to the next.
+
+part proofs/sweep
+
+import ./rules { Breach, Stay, Working }
+import ./timetable { Seconds, Track }
+
+// The same trains hold a track against its rules from `from` up to, but not including, `until`.
+pub data Conflict {
+  track: Text,
+  // In the order in which they began to hold the track.
+  trains: List<Text>,
+  from: Seconds,
+  until: Seconds,
+  breach: Breach,
+}
+
+// Returns the conflicts among one track's stays, earliest first. The stays may be in any order.
+pub fn conflicts_on(track: Track, stays: [Stay], working: Working) -> List<Conflict> {
+  claim every conflict in result { is_real(conflict, track, stays, working) }
+  claim every time: Seconds { is_allowed_or_reported(result, track, stays, working, time) }
+
+  var by_start = copy stays
+  by_start.sort_by_int(stay => stay.start)
+
+  var conflicts = List<Conflict>(), holders = Holders {}, now = Int.min_value()
+  while now < Int.max_value() {
+    decreases Int.max_value() - now
+    invariant holders.are_ready_for(by_start, now)
+    invariant every conflict in conflicts { is_real(conflict, track, stays, working) }
+    invariant every time in Int.min_value()..now {
+      is_allowed_or_reported(conflicts, track, stays, working, time)
+    }
+
+    holders.move_to(by_start, now)
+    until = holders.next_change(by_start)
+    proof holders_stay_until(holders, by_start, now, until)
+    prove every time in now..until { is_permutation(holders.present, holding(stays, time)) } by {
+      holding_in_any_order(by_start, stays, time)
+    }
+
+    spec before = conflicts
+    if rules.breach(track, holders.present, working) is some(breach) {
+      trains = holders.present.map(stay => stay.occupation.train)
+      conflict = Conflict { track: track.name, trains, from: now, until, breach }
+      proof conflict_is_real(conflict, holders.present, track, stays, working)
+      conflicts.push(conflict)
+      prove every time in now..until { is_reported(conflicts, track, time) } by {
+        prove conflicts[before.size].from <= time < conflicts[before.size].until
+      }
+    } else {
+      prove every time in now..until { rules.is_allowed(track, holding(stays, time), working) } by {
+        span_in_any_order(track, holders.present, holding(stays, time))
+      }
+    }
+
+    prove every time in Int.min_value()..now {
+      if is_reported(before, track, time) { is_reported(conflicts, track, time) }
+    }
+
+    now = until
+  }
+
+  prove holding(stays, Int.max_value()).size == 0
+  conflicts
+}
+
+// `started` counts the stays that have begun, and `present` has those of them that haven't ended.
+type Holders { started: Size = 0, present: List<Stay> = [] }
+
+fn Holders.move_to(edit self, by_start: [Stay], now: Seconds) {
+  proved require @are_ready_for(by_start, now)
+  claim @are_at(by_start, now)
+
+  @present.retain(stay => now < stay.occupation.departure)
+  while by_start.get(@started) is some(stay) and stay.start <= now {
+    decreases by_start.size - @started
+    invariant @started <= by_start.size
+    invariant every earlier in by_start[..@started] { earlier.start <= now }
+    invariant @present == not_departed(by_start[..@started], now)
+
+    if now < stay.occupation.departure { @present.push(stay) }
+    @started += 1
+  }
+}
+
+// Returns the next start or departure, or the last time of all if there are no more.
+fn Holders.next_change(self, by_start: [Stay]) -> Seconds {
+  claim @is_quiet_until(by_start, result)
+  claim result == Int.max_value()
+    or (@started < by_start.size and result == by_start[@started].start)
+    or any stay in @present { result == stay.occupation.departure }
+
+  var next = by_start.get(@started)?.start else Int.max_value()
+  for stay in @present { next = min(next, stay.occupation.departure) }
+  next
+}
+
+// Those of a track's stays that hold it at this time.
+pub spec fn holding(stays: [Stay], time: Int) -> [Stay] {
+  stays.filter(stay => stay.start <= time < stay.occupation.departure)
+}
+
+// At every instant of the conflict, its trains are just those that hold the track, and they break
+// the rules in the way that it says.
+pub spec fn is_real(conflict: Conflict, track: Track, stays: [Stay], working: Working) -> Bool {
+  conflict.track == track.name
+    and conflict.from < conflict.until
+    and every time in conflict.from..conflict.until {
+      is_permutation(conflict.trains, holding(stays, time).map(stay => stay.occupation.train))
+        and rules.describes(conflict.breach, track, holding(stays, time), working)
+    }
+}
+
+pub spec fn is_allowed_or_reported(
+  conflicts: [Conflict],
+  track: Track,
+  stays: [Stay],
+  working: Working,
+  time: Int,
+) -> Bool {
+  rules.is_allowed(track, holding(stays, time), working) or is_reported(conflicts, track, time)
+}
+
+pub spec fn is_reported(conflicts: [Conflict], track: Track, time: Int) -> Bool {
+  any conflict in conflicts {
+    conflict.track == track.name and conflict.from <= time < conflict.until
+  }
+}
