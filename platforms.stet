@@ -5,17 +5,35 @@ pub module
 must be proved
 must not panic
 
+import ./src/entry
 import ./src/rules
 import ./src/sweep
 import ./src/timetable
+import ./src/verdict
 
 pub type Centimetres = timetable.Centimetres
 pub type Seconds = timetable.Seconds
 pub type Track = timetable.Track
 pub type Occupation = timetable.Occupation
+
+pub type Verdict = verdict.Verdict
+pub type Stay = rules.Stay
+pub type Conflict = sweep.Conflict
+pub type Breach = rules.Breach
+
 pub type InvalidInput = timetable.InvalidInput
 pub type TrackFault = timetable.TrackFault
 pub type OccupationFault = timetable.OccupationFault
-pub type Stay = rules.Stay
-pub type Breach = rules.Breach
-pub type Conflict = sweep.Conflict
+
+// Checks a timetable under the normal rule, that a track holds one train at a time. A train also
+// has to fit its track. Nothing is adjusted, so each stay starts at its train's arrival.
+pub fn check(tracks: [Track], occupations: [Occupation]) -> Verdict fails InvalidInput
+    uses nothing {
+  claim succeeds == timetable.is_valid(tracks, occupations)
+  claim if succeeds {
+    verdict.is_right(result, tracks, entry.as_planned(occupations), :exclusive)
+  }
+
+  timetable.validate(tracks, occupations)
+  verdict.judge(tracks, entry.as_planned(occupations), :exclusive)
+}

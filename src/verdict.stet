@@ -1,0 +1,70 @@
+// Judges a whole timetable, track by track, once the start of each stay is known.
+
+import ./rules { Stay, Working }
+import ./sweep { Conflict }
+import ./timetable { Seconds, Track }
+
+pub type Verdict =
+  // One stay for each occupation, in the order that they were given.
+  | clear(List<Stay>)
+  // At least one conflict. They're in the order of the tracks, and then of time.
+  | conflicts(List<Conflict>)
+
+pub fn judge(tracks: [Track], take stays: List<Stay>, working: Working) -> Verdict {
+  claim is_right(result, tracks, old stays, working)
+
+  by_track = stays.group_by(stay => stay.occupation.track)
+  var conflicts = List<Conflict>()
+  for at, track in tracks {
+    invariant are_real(conflicts, tracks, stays, working)
+    invariant are_complete(conflicts, tracks[..at], stays, working)
+
+    if by_track.get(track.name) is some(group) {
+      prove group == on_track(stays, track)
+      conflicts.append(sweep.conflicts_on(track, group, working))
+    } else {
+      prove on_track(stays, track).size == 0
+    }
+  }
+
+  if conflicts.is_empty() { :clear(stays) } else { :conflicts(conflicts) }
+}
+
+// A clear verdict means that the rules hold throughout. Any other lists just where they don't.
+pub spec fn is_right(verdict: Verdict, tracks: [Track], stays: [Stay], working: Working) -> Bool {
+  match verdict {
+    :clear(returned) => returned == stays and every track in tracks {
+      every time: Seconds {
+        rules.is_allowed(track, sweep.holding(on_track(stays, track), time), working)
+      }
+    }
+    :conflicts(conflicts) => conflicts.size > 0
+      and are_real(conflicts, tracks, stays, working)
+      and are_complete(conflicts, tracks, stays, working)
+  }
+}
+
+spec fn are_real(conflicts: [Conflict], tracks: [Track], stays: [Stay], working: Working) -> Bool {
+  every conflict in conflicts {
+    any track in tracks {
+      sweep.is_real(conflict, track, on_track(stays, track), working)
+    }
+  }
+}
+
+spec fn are_complete(
+  conflicts: [Conflict],
+  tracks: [Track],
+  stays: [Stay],
+  working: Working,
+) -> Bool {
+  every track in tracks {
+    every time: Seconds {
+      sweep.is_allowed_or_reported(conflicts, track, on_track(stays, track), working, time)
+    }
+  }
+}
+
+pub spec fn on_track(stays: [Stay], track: Track) -> [Stay] {
+  stays.filter(stay => stay.occupation.track == track.name)
+}
