@@ -1,7 +1,9 @@
 // Decides when each train starts to hold its track.
 
+part proofs/entry
+
 import ./rules { Stay }
-import ./timetable { Occupation }
+import ./timetable { Occupation, Seconds, Track }
 
 // Every train holds its track from its arrival.
 pub fn as_planned(occupations: [Occupation]) -> List<Stay> {
@@ -13,4 +15,106 @@ pub fn as_planned(occupations: [Occupation]) -> List<Stay> {
   }
 
   occupations.map(occupation => Stay { occupation, start: occupation.arrival, is_cautious: false })
+}
+
+// A train that enters an occupied track holds it from the track's cautious-entry time before its
+// arrival. Every other train holds its track from its arrival.
+pub fn with_caution(tracks: [Track], occupations: [Occupation]) -> List<Stay> {
+  proved require timetable.is_valid(tracks, occupations)
+  claim result.size == occupations.size
+  claim every i, stay in result { is_adjusted(stay, tracks, occupations, i) }
+
+  timelines = timelines_by_track(tracks, occupations)
+  var stays = List<Stay>()
+  for i, occupation in occupations {
+    invariant stays.size == i
+    invariant every j, stay in stays { is_adjusted(stay, tracks, occupations, j) }
+
+    timeline = timelines.get(occupation.track) else panic("the track was validated")
+
+    // The count includes the train that's arriving.
+    is_cautious = timeline.standing_at(occupation.arrival) > 1
+    proof more_than_one_means_another(occupations, i)
+    start = occupation.arrival - if is_cautious { timeline.track.cautious_entry } else { 0 }
+    stays.push(Stay { occupation, start, is_cautious })
+  }
+
+  stays
+}
+
+// One track's arrivals and departures, each in order of time.
+type Timeline { track: Track, arrivals: List<Seconds>, departures: List<Seconds> }
+
+fn timelines_by_track(tracks: [Track], occupations: [Occupation]) -> Map<Text, Timeline> {
+  proved require every occupation in occupations { occupation.arrival < occupation.departure }
+  claim every occupation in occupations {
+    if tracks.any(track => track.name == occupation.track) { result.has(occupation.track) }
+  }
+
+  claim every name, timeline in result { timeline.is_for(name, tracks, occupations) }
+
+  by_track = occupations.group_by(occupation => occupation.track)
+  var timelines = Map<Text, Timeline>()
+  for at, track in tracks {
+    invariant every done in tracks[..at] {
+      if by_track.has(done.name) { timelines.has(done.name) }
+    }
+
+    invariant every name, timeline in timelines { timeline.is_for(name, tracks, occupations) }
+
+    if by_track.get(track.name) is some(group) {
+      prove group == on_track(occupations, track.name)
+      timelines[track.name] = Timeline.of(track, group)
+    }
+  }
+
+  timelines
+}
+
+fn Timeline.of(track: Track, occupations: [Occupation]) -> Timeline {
+  proved require every occupation in occupations { occupation.arrival < occupation.departure }
+  claim result.track == track and result.counts(occupations)
+
+  arrivals = occupations.map(occupation => occupation.arrival).sorted()
+  departures = occupations.map(occupation => occupation.departure).sorted()
+  prove every time: Seconds {
+    up_to(arrivals, time) - up_to(departures, time) == standing(occupations, time)
+  } by {
+    arrived_less_departed(occupations, arrivals, departures, time)
+  }
+
+  Timeline { track, arrivals, departures }
+}
+
+// Counts the trains that have arrived by this time and haven't yet departed.
+fn Timeline.standing_at(self, time: Seconds) -> Int {
+  proved require @arrivals.is_sorted() and @departures.is_sorted()
+  claim result == up_to(@arrivals, time) - up_to(@departures, time)
+
+  arrived = @arrivals.partition_point(arrival => arrival <= time)
+  departed = @departures.partition_point(departure => departure <= time)
+  proof count_is_position(@arrivals, arrived, time)
+  proof count_is_position(@departures, departed, time)
+  arrived - departed
+}
+
+// Whether the timetable has another train standing on the track as occupation i arrives there.
+pub spec fn enters_occupied(occupations: [Occupation], i: Int) -> Bool {
+  0 <= i < occupations.size and any j, other in occupations {
+    j != i
+      and other.track == occupations[i].track
+      and other.arrival <= occupations[i].arrival < other.departure
+  }
+}
+
+// Whether this is occupation i, with the start that the rule of cautious entry gives it.
+pub spec fn is_adjusted(stay: Stay, tracks: [Track], occupations: [Occupation], i: Int) -> Bool {
+  occupations.get(i) == stay.occupation
+    and stay.is_cautious == enters_occupied(occupations, i)
+    and every track in tracks {
+      if track.name == stay.occupation.track {
+        stay.start
+          == stay.occupation.arrival - if stay.is_cautious { track.cautious_entry } else { 0 }
+      }
+    }
 }
