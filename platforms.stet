@@ -37,3 +37,18 @@ pub fn check(tracks: [Track], occupations: [Occupation]) -> Verdict fails Invali
   timetable.validate(tracks, occupations)
   verdict.judge(tracks, entry.as_planned(occupations), :exclusive)
 }
+
+// Checks a timetable in which trains may share a track, as long as they fit with the gaps between
+// them. A train that enters an occupied track holds it from the track's cautious-entry time before
+// its arrival, and its length counts from then.
+pub restricted fn check_permissive(tracks: [Track], occupations: [Occupation]) -> Verdict
+    fails InvalidInput uses nothing {
+  weakens "A train may run into a platform track that another train occupies."
+  claim succeeds == timetable.is_valid(tracks, occupations)
+  claim if succeeds {
+    verdict.is_right(result, tracks, entry.with_caution(tracks, occupations), :permissive)
+  }
+
+  timetable.validate(tracks, occupations)
+  verdict.judge(tracks, entry.with_caution(tracks, occupations), :permissive)
+}

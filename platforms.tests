@@ -51,3 +51,50 @@ test "every track's conflicts are reported, in the order of the tracks" {
     conflict(south, ["A"], 0, 100, :too_long(20_001)),
   ])
 }
+
+fn cautious(occupation: Occupation, start: Int) -> Stay {
+  Stay { occupation, start, is_cautious: true }
+}
+
+expect check_permissive([], []) == :clear([])
+expect check_permissive([north, north], []) fails :track(1, :repeated_name)
+
+test "a short train couples behind another, if both fit with the gap" {
+  front = on(north, "A", 20_000, 0, 600)
+  rear = on(north, "B", 9_500, 300, 600)
+  expect check_permissive([north], [front, rear]) == :clear([planned(front), cautious(rear, 240)])
+  expect check_permissive([north], [front, Occupation { ..rear, length: 9_501 }])
+    == :conflicts([conflict(north, ["A", "B"], 240, 600, :too_long(30_001))])
+}
+
+test "a cautious approach needs room while an earlier train is still there" {
+  standing = on(north, "A", 10_000, 0, 900)
+  relief = on(north, "C", 10_000, 500, 800)
+  expect check_permissive([north], [standing, on(north, "B", 10_000, 100, 440), relief])
+    is :clear(_)
+  expect check_permissive([north], [standing, on(north, "B", 10_000, 100, 441), relief])
+    == :conflicts([conflict(north, ["A", "B", "C"], 440, 441, :too_long(31_000))])
+}
+
+test "an approach can meet a train that leaves before the front train arrives" {
+  occupations = [
+    on(north, "A", 25_000, 0, 100),
+    on(north, "B", 10_000, 100, 300),
+    on(north, "C", 10_000, 110, 300),
+  ]
+
+  expect check_permissive([north], occupations)
+    == :conflicts([conflict(north, ["A", "C"], 50, 100, :too_long(35_500))])
+}
+
+test "a cautious entry may start at the first of all times, and no earlier" {
+  first = Int.min_value()
+  train = on(north, "A", 100, first + 60, Int.max_value())
+  expect check_permissive([north], [train, train])
+    == :clear([cautious(train, first), cautious(train, first)])
+
+  expect check_permissive(
+    [north],
+    [train, Occupation { ..train, arrival: first + 59 }],
+  ) fails :occupation(1, :arrival_out_of_range)
+}
