@@ -15,6 +15,17 @@ pub data Conflict {
   breach: Breach,
 }
 
+Conflict is Shown {
+  fn text(self) -> Text {
+    problem = match @breach {
+      :overlap => "only one train may hold the track"
+      :too_long(needed) => "the track is shorter than the {needed} cm needed"
+    }
+
+    "track {@track}, {@trains.join(" + ")}, from {@from} s until {@until} s: {problem}"
+  }
+}
+
 // Returns the conflicts among one track's stays, earliest first. The stays may be in any order.
 pub fn conflicts_on(track: Track, stays: [Stay], working: Working) -> List<Conflict> {
   claim every conflict in result { is_real(conflict, track, stays, working) }
