@@ -93,6 +93,8 @@ fn Timeline.standing_at(self, time: Seconds) -> Int {
 
   arrived = @arrivals.partition_point(arrival => arrival <= time)
   departed = @departures.partition_point(departure => departure <= time)
+
+  // In a sorted list, each of those positions is also a count.
   proof count_is_position(@arrivals, arrived, time)
   proof count_is_position(@departures, departed, time)
   arrived - departed

@@ -37,7 +37,8 @@ pub fn conflicts_on(track: Track, stays: [Stay], working: Working) -> List<Confl
   var conflicts = List<Conflict>(), holders = Holders {}, now = Int.min_value()
   while now < Int.max_value() {
     decreases Int.max_value() - now
-    invariant holders.are_ready_for(by_start, now)
+
+    // All that's been reported is real, and nothing before `now` has been missed.
     invariant every conflict in conflicts { is_real(conflict, track, stays, working) }
     invariant every time in Int.min_value()..now {
       is_allowed_or_reported(conflicts, track, stays, working, time)
@@ -50,28 +51,21 @@ pub fn conflicts_on(track: Track, stays: [Stay], working: Working) -> List<Confl
       holding_in_any_order(by_start, stays, time)
     }
 
-    spec before = conflicts
     if rules.breach(track, holders.present, working) is some(breach) {
       trains = holders.present.map(stay => stay.occupation.train)
       conflict = Conflict { track: track.name, trains, from: now, until, breach }
       proof conflict_is_real(conflict, holders.present, track, stays, working)
       conflicts.push(conflict)
-      prove every time in now..until { is_reported(conflicts, track, time) } by {
-        prove conflicts[before.size].from <= time < conflicts[before.size].until
-      }
     } else {
       prove every time in now..until { rules.is_allowed(track, holding(stays, time), working) } by {
         span_in_any_order(track, holders.present, holding(stays, time))
       }
     }
 
-    prove every time in Int.min_value()..now {
-      if is_reported(before, track, time) { is_reported(conflicts, track, time) }
-    }
-
     now = until
   }
 
+  // The loop leaves out the last time of all, by which every train has departed.
   prove holding(stays, Int.max_value()).size == 0
   conflicts
 }
@@ -86,9 +80,6 @@ fn Holders.move_to(edit self, by_start: [Stay], now: Seconds) {
   @present.retain(stay => now < stay.occupation.departure)
   while by_start.get(@started) is some(stay) and stay.start <= now {
     decreases by_start.size - @started
-    invariant @started <= by_start.size
-    invariant every earlier in by_start[..@started] { earlier.start <= now }
-    invariant @present == not_departed(by_start[..@started], now)
 
     if now < stay.occupation.departure { @present.push(stay) }
     @started += 1

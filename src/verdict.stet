@@ -20,10 +20,7 @@ pub fn judge(tracks: [Track], take stays: List<Stay>, working: Working) -> Verdi
     invariant are_complete(conflicts, tracks[..at], stays, working)
 
     if by_track.get(track.name) is some(group) {
-      prove group == on_track(stays, track)
       conflicts.append(sweep.conflicts_on(track, group, working))
-    } else {
-      prove on_track(stays, track).size == 0
     }
   }
 

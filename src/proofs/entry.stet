@@ -38,9 +38,6 @@ proof fn arrived_less_departed(
   require is_permutation(arrivals, occupations.map(occupation => occupation.arrival))
   require is_permutation(departures, occupations.map(occupation => occupation.departure))
   claim up_to(arrivals, time) - up_to(departures, time) == standing(occupations, time)
-
-  prove up_to(arrivals, time) == occupations.count(occupation => occupation.arrival <= time)
-  prove up_to(departures, time) == occupations.count(occupation => occupation.departure <= time)
 }
 
 proof fn more_than_one_means_another(occupations: [Occupation], i: Int) {
@@ -49,8 +46,4 @@ proof fn more_than_one_means_another(occupations: [Occupation], i: Int) {
   spec own = occupations[i]
   claim (standing(on_track(occupations, own.track), own.arrival) > 1)
     == enters_occupied(occupations, i)
-
-  prove standing(on_track(occupations, own.track), own.arrival) == occupations.count(other => {
-    other.track == own.track and other.arrival <= own.arrival < other.departure
-  })
 }

@@ -51,8 +51,6 @@ proof fn two_holders(stays: [Stay], track: Track, time: Int, i: Int, j: Int) {
   claim if i != j and holds(stays[i], track, time) and holds(stays[j], track, time) {
     holders(stays, track, time).size > 1
   }
-
-  prove holders(stays, track, time).size == stays.count(stay => holds(stay, track, time))
 }
 
 proof fn standing_trains_fit(

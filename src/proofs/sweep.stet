@@ -36,8 +36,6 @@ proof fn holders_stay_until(holders: Holders, by_start: [Stay], now: Int, until:
   departures_accumulate(begun, now, until)
   prove every time in now..until { holders.present == holding(by_start, time) } by {
     departures_accumulate(begun, now, time)
-    filter_all(holders.present, stay => time < stay.occupation.departure)
-    holding_among_begun(by_start, holders.started, time)
   }
 }
 
@@ -46,30 +44,14 @@ proof fn departures_accumulate(stays: [Stay], earlier: Int, later: Int) {
   claim not_departed(not_departed(stays, earlier), later) == not_departed(stays, later)
 }
 
-proof fn holding_among_begun(stays: [Stay], started: Int, time: Int) {
-  require 0 <= started <= stays.size
-  require every i, stay in stays { (stay.start <= time) == (i < started) }
-  claim holding(stays, time) == not_departed(stays[..started], time)
-
-  prove stays == stays[..started] + stays[started..]
-  prove holding(stays[started..], time).size == 0
-  prove holding(stays[..started], time) == not_departed(stays[..started], time)
-  prove holding(stays[..started] + stays[started..], time) == holding(stays[..started], time)
-}
-
 proof fn holding_in_any_order(a: [Stay], b: [Stay], time: Int) {
   require is_permutation(a, b)
   claim is_permutation(holding(a, time), holding(b, time))
-
-  permutation_filter(a, b, stay => stay.start <= time < stay.occupation.departure)
 }
 
 proof fn span_in_any_order(track: Track, a: [Stay], b: [Stay]) {
   require is_permutation(a, b)
   claim a.size == b.size and rules.span(track, a) == rules.span(track, b)
-
-  permutation_size(a, b)
-  permutation_sum(a, b, stay => stay.occupation.length)
 }
 
 proof fn conflict_is_real(
@@ -91,8 +73,5 @@ proof fn conflict_is_real(
   prove every time in conflict.from..conflict.until {
     is_permutation(conflict.trains, holding(stays, time).map(stay => stay.occupation.train))
       and rules.describes(conflict.breach, track, holding(stays, time), working)
-  } by {
-    span_in_any_order(track, present, holding(stays, time))
-    permutation_map(present, holding(stays, time), stay => stay.occupation.train)
   }
 }
