@@ -13,3 +13,13 @@
 4. A timetable that passes comes back whole: no occupation is lost, added, or changed apart from its start.
 5. Every conflict is reported, and every reported conflict is real, with the right trains, track and times.
 6. Trains only share a track through the marked permissive check, and a build that forbids that check can't call it.
+
+## Other rules
+- Conflicts come in the order of the tracks, and then of time. A new one begins whenever a train starts or stops holding the track.
+- A conflict lists its trains by their starts, and those that start together in the order given.
+- Without permissive entry, two trains on one track are reported as an overlap, even if they're also too long.
+- An entry is still marked as cautious on a track whose cautious-entry time is 0.
+- Names are compared exactly, so "1a" and "1A" are different tracks.
+- A train's name is only a label. Two occupations with the same one count as two trains, and a train that's on two tracks at once isn't reported.
+- Trains that share a track may leave in any order. The package doesn't know which end each one uses.
+- Bad tracks are reported before bad occupations.
