@@ -52,6 +52,64 @@ test "every track's conflicts are reported, in the order of the tracks" {
   ])
 }
 
+test "the order of the tracks is the one given, whatever their names and times" {
+  west = Track { ..south, name: "west" }
+  occupations = [
+    on(north, "A", 40_000, 300, 400),
+    on(west, "B", 40_000, 0, 100),
+    on(south, "C", 40_000, 500, 600),
+    on(west, "D", 40_000, 700, 800),
+  ]
+
+  expected = Verdict.conflicts([
+    conflict(south, ["C"], 500, 600, :too_long(40_000)),
+    conflict(west, ["B"], 0, 100, :too_long(40_000)),
+    conflict(west, ["D"], 700, 800, :too_long(40_000)),
+    conflict(north, ["A"], 300, 400, :too_long(40_000)),
+  ])
+
+  expect check([south, west, north], occupations) == expected
+  expect check_permissive([south, west, north], occupations) == expected
+}
+
+test "trains that start together are listed in the order given, whatever their names" {
+  occupations = [
+    on(north, "B", 200, 10, 30),
+    on(north, "C", 100, 10, 40),
+    on(north, "A", 300, 10, 20),
+    on(north, "D", 100, 0, 20),
+  ]
+
+  expect check([north], occupations) == :conflicts([
+    conflict(north, ["D", "B", "C", "A"], 10, 20, :overlap),
+    conflict(north, ["B", "C"], 20, 30, :overlap),
+  ])
+}
+
+test "names that differ only in case are different tracks" {
+  (lower, upper) = (Track { ..north, name: "1a" }, Track { ..north, name: "1A" })
+  occupations = [on(lower, "A", 100, 0, 100), on(upper, "B", 100, 50, 100)]
+  expect check([lower, upper], occupations) == :clear(occupations.map(planned))
+  expect check_permissive([lower, upper], occupations) == :clear(occupations.map(planned))
+}
+
+test "a train's name is only a label" {
+  on_two_tracks = [on(north, "A", 100, 0, 100), on(south, "A", 100, 0, 100)]
+  expect check([north, south], on_two_tracks) == :clear(on_two_tracks.map(planned))
+
+  // One "A" leaves as another arrives, so the second conflict is between other trains.
+  occupations = [
+    on(north, "A", 100, 0, 300),
+    on(north, "A", 100, 100, 200),
+    on(north, "A", 100, 200, 300),
+  ]
+
+  expect check([north], occupations) == :conflicts([
+    conflict(north, ["A", "A"], 100, 200, :overlap),
+    conflict(north, ["A", "A"], 200, 300, :overlap),
+  ])
+}
+
 fn cautious(occupation: Occupation, start: Int) -> Stay {
   Stay { occupation, start, is_cautious: true }
 }

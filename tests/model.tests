@@ -5,7 +5,13 @@ import platforms { Breach, Conflict, Occupation, Stay, Track, Verdict }
 // The numbers are small, so that ties, touching times and exact fits are common.
 type Small = Int where 0 <= it <= 5
 type Layout { spare_length: Small, gap: Small, cautious_entry: Small }
-type Row { is_on_second_track: Bool, extra_length: Small, arrival: u8, extra_time: Small }
+type TrackNumber = Int where 0 <= it <= 2
+
+// A label lets trains share a name, or have names that are out of order.
+type Row { track: TrackNumber, label: Small?, extra_length: Small, arrival: u8, extra_time: Small }
+
+// Sorting these changes their order, and two of them differ only in case.
+const track_names: List<Text> = ["1a", "2", "1A"]
 
 const first_second = -20
 const last_second = 30
@@ -82,16 +88,16 @@ fn track_of(name: Str, layout: Layout) -> Track {
 fn occupation_of(number: Int, row: Row) -> Occupation {
   arrival = Int(row.arrival) % 24 - 8
   Occupation {
-    train: "T{number}",
-    track: if row.is_on_second_track { "2" } else { "1" },
+    train: "T{row.label else number}",
+    track: track_names[row.track],
     length: 1 + row.extra_length,
     arrival,
     departure: arrival + 1 + row.extra_time,
   }
 }
 
-test "both checks agree with the model" (first: Layout, second: Layout, rows: List<Row>) {
-  tracks = [track_of("1", first), track_of("2", second)]
+test "both checks agree with the model" (layouts: [Layout; 3], rows: List<Row>) {
+  tracks = List.filled_by(3, i => track_of(track_names[i], layouts[i]))
   occupations = List.filled_by(rows.size, i => occupation_of(i, rows[i]))
   expect platforms.check(tracks, occupations) == model(tracks, occupations, false)
   expect platforms.check_permissive(tracks, occupations) == model(tracks, occupations, true)
