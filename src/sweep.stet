@@ -30,6 +30,7 @@ Conflict is Shown {
 pub fn conflicts_on(track: Track, stays: [Stay], working: Working) -> List<Conflict> {
   claim every conflict in result { is_real(conflict, track, stays, working) }
   claim every time: Seconds { is_allowed_or_reported(result, track, stays, working, time) }
+  claim follow_each_other(result)
 
   var by_start = copy stays
   by_start.sort_by_int(stay => stay.start)
@@ -43,6 +44,8 @@ pub fn conflicts_on(track: Track, stays: [Stay], working: Working) -> List<Confl
     invariant every time in Int.min_value()..now {
       is_allowed_or_reported(conflicts, track, stays, working, time)
     }
+
+    invariant follow_each_other(conflicts) and every conflict in conflicts { conflict.until <= now }
 
     holders.move_to(by_start, now)
     until = holders.next_change(by_start)
@@ -112,6 +115,13 @@ pub spec fn is_real(conflict: Conflict, track: Track, stays: [Stay], working: Wo
       is_permutation(conflict.trains, holding(stays, time).map(stay => stay.occupation.train))
         and rules.describes(conflict.breach, track, holding(stays, time), working)
     }
+}
+
+// Each conflict ends before the next begins, so no instant is reported twice.
+pub spec fn follow_each_other(conflicts: [Conflict]) -> Bool {
+  every j, later in conflicts {
+    every i in 0..j { conflicts[i].until <= later.from }
+  }
 }
 
 pub spec fn is_allowed_or_reported(

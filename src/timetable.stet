@@ -93,7 +93,7 @@ pub spec fn is_valid(tracks: [Track], occupations: [Occupation]) -> Bool {
   }
 }
 
-spec fn are_valid_tracks(tracks: [Track]) -> Bool {
+pub spec fn are_valid_tracks(tracks: [Track]) -> Bool {
   every i, track in tracks {
     track.usable_length > 0
       and track.gap >= 0

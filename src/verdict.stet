@@ -11,6 +11,7 @@ pub type Verdict =
   | conflicts(List<Conflict>)
 
 pub fn judge(tracks: [Track], take stays: List<Stay>, working: Working) -> Verdict {
+  proved require timetable.are_valid_tracks(tracks)
   claim is_right(result, tracks, old stays, working)
 
   by_track = stays.group_by(stay => stay.occupation.track)
@@ -18,6 +19,10 @@ pub fn judge(tracks: [Track], take stays: List<Stay>, working: Working) -> Verdi
   for at, track in tracks {
     invariant are_real(conflicts, tracks, stays, working)
     invariant are_complete(conflicts, tracks[..at], stays, working)
+    invariant are_in_order(conflicts, tracks)
+    invariant every conflict in conflicts {
+      any done in tracks[..at] { done.name == conflict.track }
+    }
 
     if by_track.get(track.name) is some(group) {
       conflicts.append(sweep.conflicts_on(track, group, working))
@@ -38,6 +43,7 @@ pub spec fn is_right(verdict: Verdict, tracks: [Track], stays: [Stay], working: 
     :conflicts(conflicts) => conflicts.size > 0
       and are_real(conflicts, tracks, stays, working)
       and are_complete(conflicts, tracks, stays, working)
+      and are_in_order(conflicts, tracks)
   }
 }
 
@@ -58,6 +64,21 @@ spec fn are_complete(
   every track in tracks {
     every time: Seconds {
       sweep.is_allowed_or_reported(conflicts, track, on_track(stays, track), working, time)
+    }
+  }
+}
+
+// In the order of the tracks, and then of time, with no instant on a track reported twice.
+spec fn are_in_order(conflicts: [Conflict], tracks: [Track]) -> Bool {
+  every j, later in conflicts {
+    every i in 0..j { comes_before(conflicts[i], later, tracks) }
+  }
+}
+
+spec fn comes_before(a: Conflict, b: Conflict, tracks: [Track]) -> Bool {
+  (a.track != b.track or a.until <= b.from) and every i, track_a in tracks {
+    every j, track_b in tracks {
+      if track_a.name == a.track and track_b.name == b.track { i <= j }
     }
   }
 }
