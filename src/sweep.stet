@@ -28,7 +28,9 @@ Conflict is Shown {
 
 // Returns the conflicts among one track's stays, earliest first. The stays may be in any order.
 pub fn conflicts_on(track: Track, stays: [Stay], working: Working) -> List<Conflict> {
+  proved require every stay in stays { stay.start < stay.occupation.departure }
   claim every conflict in result { is_real(conflict, track, stays, working) }
+  claim every conflict in result { is_one_stretch(conflict, stays) }
   claim every time: Seconds { is_allowed_or_reported(result, track, stays, working, time) }
   claim follow_each_other(result)
 
@@ -47,9 +49,13 @@ pub fn conflicts_on(track: Track, stays: [Stay], working: Working) -> List<Confl
 
     invariant follow_each_other(conflicts) and every conflict in conflicts { conflict.until <= now }
 
+    invariant every conflict in conflicts { is_one_stretch(conflict, stays) }
+    invariant is_boundary(stays, now)
+
     holders.move_to(by_start, now)
     until = holders.next_change(by_start)
     proof holders_stay_until(holders, by_start, now, until)
+    proof next_change_is_boundary(holders, by_start, stays, now, until)
     prove every time in now..until { is_permutation(holders.present, holding(stays, time)) } by {
       holding_in_any_order(by_start, stays, time)
     }
@@ -58,6 +64,7 @@ pub fn conflicts_on(track: Track, stays: [Stay], working: Working) -> List<Confl
       trains = holders.present.map(stay => stay.occupation.train)
       conflict = Conflict { track: track.name, trains, from: now, until, breach }
       proof conflict_is_real(conflict, holders.present, track, stays, working)
+      proof conflict_is_one_stretch(conflict, holders, by_start, stays)
       conflicts.push(conflict)
     } else {
       prove every time in now..until { rules.is_allowed(track, holding(stays, time), working) } by {
@@ -92,9 +99,7 @@ fn Holders.move_to(edit self, by_start: [Stay], now: Seconds) {
 // Returns the next start or departure, or the last time of all if there are no more.
 fn Holders.next_change(self, by_start: [Stay]) -> Seconds {
   claim @is_quiet_until(by_start, result)
-  claim result == Int.max_value()
-    or (@started < by_start.size and result == by_start[@started].start)
-    or any stay in @present { result == stay.occupation.departure }
+  claim @may_change_at(by_start, result)
 
   var next = by_start.get(@started)?.start else Int.max_value()
   for stay in @present { next = min(next, stay.occupation.departure) }
@@ -115,6 +120,18 @@ pub spec fn is_real(conflict: Conflict, track: Track, stays: [Stay], working: Wo
       is_permutation(conflict.trains, holding(stays, time).map(stay => stay.occupation.train))
         and rules.describes(conflict.breach, track, holding(stays, time), working)
     }
+}
+
+// The conflict runs from one start or departure to the very next, so it's neither split in two nor
+// joined with another.
+pub spec fn is_one_stretch(conflict: Conflict, stays: [Stay]) -> Bool {
+  changes_at(stays, conflict.from)
+    and changes_at(stays, conflict.until)
+    and every time in conflict.from + 1..conflict.until { not changes_at(stays, time) }
+}
+
+spec fn changes_at(stays: [Stay], time: Int) -> Bool {
+  any stay in stays { stay.start == time or stay.occupation.departure == time }
 }
 
 // Each conflict ends before the next begins, so no instant is reported twice.

@@ -12,6 +12,7 @@ pub type Verdict =
 
 pub fn judge(tracks: [Track], take stays: List<Stay>, working: Working) -> Verdict {
   proved require timetable.are_valid_tracks(tracks)
+  proved require every stay in stays { stay.start < stay.occupation.departure }
   claim is_right(result, tracks, old stays, working)
 
   by_track = stays.group_by(stay => stay.occupation.track)
@@ -51,6 +52,7 @@ spec fn are_real(conflicts: [Conflict], tracks: [Track], stays: [Stay], working:
   every conflict in conflicts {
     any track in tracks {
       sweep.is_real(conflict, track, on_track(stays, track), working)
+        and sweep.is_one_stretch(conflict, on_track(stays, track))
     }
   }
 }

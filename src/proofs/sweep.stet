@@ -25,6 +25,12 @@ spec fn Holders.is_quiet_until(self, by_start: [Stay], until: Int) -> Bool {
     and every stay in @present { until <= stay.occupation.departure }
 }
 
+spec fn Holders.may_change_at(self, by_start: [Stay], time: Int) -> Bool {
+  time == Int.max_value()
+    or (@started < by_start.size and time == by_start[@started].start)
+    or any stay in @present { time == stay.occupation.departure }
+}
+
 proof fn holders_stay_until(holders: Holders, by_start: [Stay], now: Int, until: Int) {
   require by_start.sorted((a, b) => a.start < b.start)
   require holders.are_at(by_start, now) and holders.is_quiet_until(by_start, until)
@@ -74,4 +80,38 @@ proof fn conflict_is_real(
     is_permutation(conflict.trains, holding(stays, time).map(stay => stay.occupation.train))
       and rules.describes(conflict.breach, track, holding(stays, time), working)
   }
+}
+
+// The times at which the sweep may stop.
+spec fn is_boundary(stays: [Stay], time: Int) -> Bool {
+  time == Int.min_value() or time == Int.max_value() or changes_at(stays, time)
+}
+
+proof fn next_change_is_boundary(
+  holders: Holders,
+  by_start: [Stay],
+  stays: [Stay],
+  now: Int,
+  until: Int,
+) {
+  require is_permutation(by_start, stays) and holders.are_at(by_start, now)
+  require holders.may_change_at(by_start, until)
+  claim is_boundary(stays, until)
+}
+
+proof fn conflict_is_one_stretch(
+  conflict: Conflict,
+  holders: Holders,
+  by_start: [Stay],
+  stays: [Stay],
+) {
+  require is_permutation(by_start, stays) and by_start.sorted((a, b) => a.start < b.start)
+  require every stay in stays { stay.start < stay.occupation.departure }
+  require holders.are_at(by_start, conflict.from)
+    and holders.is_quiet_until(by_start, conflict.until)
+  require is_boundary(stays, conflict.from) and is_boundary(stays, conflict.until)
+  require conflict.from < conflict.until and holders.present.size > 0
+  claim is_one_stretch(conflict, stays)
+
+  prove stays.has(holders.present[0])
 }
