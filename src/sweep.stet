@@ -31,11 +31,16 @@ pub fn conflicts_on(track: Track, stays: [Stay], working: Working) -> List<Confl
   proved require every stay in stays { stay.start < stay.occupation.departure }
   claim every conflict in result { is_real(conflict, track, stays, working) }
   claim every conflict in result { is_one_stretch(conflict, stays) }
+  claim every conflict in result { lists_trains_by_start(conflict, stays) }
   claim every time: Seconds { is_allowed_or_reported(result, track, stays, working, time) }
   claim follow_each_other(result)
 
   var by_start = copy stays
   by_start.sort_by_int(stay => stay.start)
+  spec in_order = stays.sorted_by(stay => stay.start)
+  prove in_order.sorted((a, b) => a.start < b.start)
+  prove keeps_ties(in_order, stays, (a, b) => a.start < b.start)
+  proof stable_sorts_agree(by_start, in_order, stays, (a, b) => a.start < b.start)
 
   var conflicts = List<Conflict>(), holders = Holders {}, now = Int.min_value()
   while now < Int.max_value() {
@@ -50,6 +55,7 @@ pub fn conflicts_on(track: Track, stays: [Stay], working: Working) -> List<Confl
     invariant follow_each_other(conflicts) and every conflict in conflicts { conflict.until <= now }
 
     invariant every conflict in conflicts { is_one_stretch(conflict, stays) }
+    invariant every conflict in conflicts { lists_trains_by_start(conflict, stays) }
     invariant is_boundary(stays, now)
 
     holders.move_to(by_start, now)
@@ -132,6 +138,12 @@ pub spec fn is_one_stretch(conflict: Conflict, stays: [Stay]) -> Bool {
 
 spec fn changes_at(stays: [Stay], time: Int) -> Bool {
   any stay in stays { stay.start == time or stay.occupation.departure == time }
+}
+
+// The sort is stable, so trains that start together are in the order given.
+pub spec fn lists_trains_by_start(conflict: Conflict, stays: [Stay]) -> Bool {
+  present = holding(stays.sorted_by(stay => stay.start), conflict.from)
+  conflict.trains == present.map(stay => stay.occupation.train)
 }
 
 // Each conflict ends before the next begins, so no instant is reported twice.

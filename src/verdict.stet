@@ -53,6 +53,7 @@ spec fn are_real(conflicts: [Conflict], tracks: [Track], stays: [Stay], working:
     any track in tracks {
       sweep.is_real(conflict, track, on_track(stays, track), working)
         and sweep.is_one_stretch(conflict, on_track(stays, track))
+        and sweep.lists_trains_by_start(conflict, on_track(stays, track))
     }
   }
 }
