@@ -23,3 +23,4 @@
 - A train's name is only a label. Two occupations with the same one count as two trains, and a train that's on two tracks at once isn't reported.
 - Trains that share a track may leave in any order. The package doesn't know which end each one uses.
 - Bad tracks are reported before bad occupations.
+- A record with several faults is refused for the first of them. For a track, the order is its length, gap, cautious-entry time and a repeated name. For an occupation, it's an unknown track, its length, its departure and too early an arrival.

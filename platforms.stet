@@ -31,6 +31,7 @@ pub type OccupationFault = timetable.OccupationFault
 pub fn check(tracks: [Track], occupations: [Occupation]) -> Verdict fails InvalidInput
     uses nothing {
   claim succeeds == timetable.is_valid(tracks, occupations)
+  claim if fails error { timetable.names_first_bad_record(error, tracks, occupations) }
   claim if succeeds {
     verdict.is_right(result, tracks, entry.as_planned(occupations), :exclusive)
   }
@@ -46,6 +47,7 @@ pub restricted fn check_permissive(tracks: [Track], occupations: [Occupation]) -
     fails InvalidInput uses nothing {
   weakens "A train may run into a platform track that another train occupies."
   claim succeeds == timetable.is_valid(tracks, occupations)
+  claim if fails error { timetable.names_first_bad_record(error, tracks, occupations) }
   claim if succeeds {
     verdict.is_right(result, tracks, entry.with_caution(tracks, occupations), :permissive)
   }

@@ -110,6 +110,32 @@ test "a train's name is only a label" {
   ])
 }
 
+test "an error names the first bad occupation, whatever is wrong with later ones" {
+  good = on(north, "A", 100, 0, 100)
+  no_length = Occupation { ..good, length: 0 }
+  unknown = on(south, "B", 100, 0, 100)
+  (occupations, expected) = each(
+    ([good, good, no_length, unknown], InvalidInput.occupation(2, :length_not_positive)),
+    ([good, good, unknown, no_length], InvalidInput.occupation(2, :unknown_track)),
+    ([good, good, good, unknown], InvalidInput.occupation(3, :unknown_track)),
+  )
+
+  expect check([north], occupations) fails error and error == expected
+  expect check_permissive([north], occupations) fails refusal and refusal == expected
+}
+
+test "an error names the first bad track, ahead of any occupation" {
+  no_gap = Track { ..south, name: "west", gap: -1 }
+  occupations = [on(north, "A", 0, 0, 100)]
+  (tracks, expected) = each(
+    ([north, south, north, no_gap], InvalidInput.track(2, :repeated_name)),
+    ([north, south, no_gap, north], InvalidInput.track(2, :negative_gap)),
+  )
+
+  expect check(tracks, occupations) fails error and error == expected
+  expect check_permissive(tracks, occupations) fails refusal and refusal == expected
+}
+
 fn cautious(occupation: Occupation, start: Int) -> Stay {
   Stay { occupation, start, is_cautious: true }
 }

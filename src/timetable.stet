@@ -52,6 +52,7 @@ InvalidInput is Shown {
 // Fails at the first bad track, or else at the first bad occupation.
 pub fn validate(tracks: [Track], occupations: [Occupation]) fails InvalidInput {
   claim succeeds == is_valid(tracks, occupations)
+  claim if fails error { names_first_bad_record(error, tracks, occupations) }
 
   var by_name = Map<Text, Track>()
   for position, track in tracks {
@@ -99,6 +100,43 @@ pub spec fn are_valid_tracks(tracks: [Track]) -> Bool {
       and track.gap >= 0
       and track.cautious_entry >= 0
       and every j in 0..i { tracks[j].name != track.name }
+  }
+}
+
+// The record at that position has that fault, and all that comes before it is valid. The tracks
+// come before the occupations.
+pub spec fn names_first_bad_record(
+  error: InvalidInput,
+  tracks: [Track],
+  occupations: [Occupation],
+) -> Bool {
+  match error {
+    :track(position, fault) => position < tracks.size
+      and are_valid_tracks(tracks[..position])
+      and tracks[position].has_fault(fault, tracks[..position])
+    :occupation(position, fault) => position < occupations.size
+      and is_valid(tracks, occupations[..position])
+      and occupations[position].has_fault(fault, tracks)
+  }
+}
+
+spec fn Track.has_fault(self, fault: TrackFault, earlier: [Track]) -> Bool {
+  match fault {
+    :length_not_positive => @usable_length <= 0
+    :negative_gap => @gap < 0
+    :negative_cautious_entry => @cautious_entry < 0
+    :repeated_name => any track in earlier { track.name == @name }
+  }
+}
+
+spec fn Occupation.has_fault(self, fault: OccupationFault, tracks: [Track]) -> Bool {
+  match fault {
+    :unknown_track => every track in tracks { track.name != @track }
+    :length_not_positive => @length <= 0
+    :departure_not_after_arrival => @departure <= @arrival
+    :arrival_out_of_range => any track in tracks {
+      track.name == @track and @arrival - track.cautious_entry < Int.min_value()
+    }
   }
 }
 

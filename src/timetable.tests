@@ -32,6 +32,41 @@ test "a bad occupation is refused, with its position" {
   expect validate([north], [local, bad]) fails :occupation(1, found) and found == fault
 }
 
+test "a record with several faults is refused for the first of them" {
+  repeat = Track { ..north, usable_length: 0, gap: -1, cautious_entry: -1 }
+  expect validate([north, repeat], []) fails :track(1, :length_not_positive)
+  expect validate([north, Track { ..repeat, usable_length: 1 }], []) fails :track(1, :negative_gap)
+  expect validate([north, Track { ..north, cautious_entry: -1 }], []) fails :track(
+    1,
+    :negative_cautious_entry,
+  )
+
+  first = Int.min_value()
+  bad = Occupation { ..local, length: 0, arrival: first, departure: first }
+  expect validate([], [bad]) fails :occupation(0, :unknown_track)
+  expect validate([north], [bad]) fails :occupation(0, :length_not_positive)
+  expect validate([north], [Occupation { ..bad, length: 1 }]) fails :occupation(
+    0,
+    :departure_not_after_arrival,
+  )
+}
+
+test "each fault has its own explanation" {
+  expect TrackFault.all.map(fault => "{InvalidInput.track(7, fault)}") == [
+    "tracks[7]: its usable length has to be more than 0",
+    "tracks[7]: its gap can't be negative",
+    "tracks[7]: its cautious-entry time can't be negative",
+    "tracks[7]: an earlier track has the same name",
+  ]
+
+  expect OccupationFault.all.map(fault => "{InvalidInput.occupation(7, fault)}") == [
+    "occupations[7]: its track isn't among the tracks",
+    "occupations[7]: its length has to be more than 0",
+    "occupations[7]: its departure has to be after its arrival",
+    "occupations[7]: a cautious entry would start before the earliest 64-bit time",
+  ]
+}
+
 expect "{InvalidInput.track(2, :negative_gap)}" == "tracks[2]: its gap can't be negative"
 
 expect "{InvalidInput.occupation(0, :unknown_track)}"
