@@ -17,15 +17,53 @@ pub fn passes_one_at_a_time(tracks: [Track], occupations: [Occupation]) -> Bool 
   true
 }
 
-// With it, the trains at a platform always fit, and none runs in behind another without caution.
-pub fn stays_when_sharing(tracks: [Track], occupations: [Occupation]) -> List<Stay>? {
+// Nor is any train lost, put on a track that doesn't exist, or made to start early.
+pub fn stays_one_at_a_time(tracks: [Track], occupations: [Occupation]) -> List<Stay>? {
   claim if succeeds and result is some(stays) {
-    trains_fit(tracks, occupations) and followers_are_cautious(tracks, stays)
+    are_the_occupations(stays, occupations)
+      and are_on_known_tracks(tracks, occupations)
+      and every stay in stays { is_as_planned(stay) }
+  }
+
+  :clear(stays) = platforms.check(tracks, occupations) else return none
+  stays
+}
+
+pub fn stays_when_sharing(tracks: [Track], occupations: [Occupation]) -> List<Stay>? {
+  // With permissive entry, no train is lost or put on a track that doesn't exist.
+  claim if succeeds and result is some(stays) {
+    are_the_occupations(stays, occupations) and are_on_known_tracks(tracks, occupations)
+  }
+
+  // No train runs in behind another without caution, and no other train is made to start early.
+  claim if succeeds and result is some(stays) {
+    followers_are_cautious(tracks, stays) and only_followers_are_cautious(stays)
+  }
+
+  // The trains at a platform always fit, and still do with those on their approach to it.
+  claim if succeeds and result is some(stays) {
+    trains_fit(tracks, occupations) and trains_fit_with_approaches(tracks, stays)
   }
 
   :clear(stays) = platforms.check_permissive(tracks, occupations) else return none
   proof standing_trains_fit(tracks, occupations, stays, :permissive)
+  proof holding_trains_fit(tracks, occupations, stays, :permissive)
   stays
+}
+
+spec fn are_the_occupations(stays: [Stay], occupations: [Occupation]) -> Bool {
+  stays.size == occupations.size and every i, stay in stays { stay.occupation == occupations[i] }
+}
+
+// The other laws go track by track, so they'd say nothing of a train that's on none of them.
+spec fn are_on_known_tracks(tracks: [Track], occupations: [Occupation]) -> Bool {
+  every train in occupations {
+    any track in tracks { track.name == train.track }
+  }
+}
+
+spec fn is_as_planned(stay: Stay) -> Bool {
+  not stay.is_cautious and stay.start == stay.occupation.arrival
 }
 
 spec fn are_apart(occupations: [Occupation]) -> Bool {
@@ -50,6 +88,20 @@ spec fn room_taken(train: Occupation, track: Track, time: Int) -> Int {
   if is_there { train.length + track.gap } else { 0 }
 }
 
+spec fn trains_fit_with_approaches(tracks: [Track], stays: [Stay]) -> Bool {
+  every track in tracks {
+    every time: Seconds {
+      stays.sum(stay => room_held(stay, track, time)) <= track.usable_length + track.gap
+    }
+  }
+}
+
+spec fn room_held(stay: Stay, track: Track, time: Int) -> Int {
+  train = stay.occupation
+  is_held = train.track == track.name and stay.start <= time < train.departure
+  if is_held { train.length + track.gap } else { 0 }
+}
+
 spec fn followers_are_cautious(tracks: [Track], stays: [Stay]) -> Bool {
   every track in tracks {
     every i, front in stays {
@@ -61,6 +113,16 @@ spec fn followers_are_cautious(tracks: [Track], stays: [Stay]) -> Bool {
           rear.is_cautious and rear.occupation.arrival - rear.start == track.cautious_entry
         }
       }
+    }
+  }
+}
+
+spec fn only_followers_are_cautious(stays: [Stay]) -> Bool {
+  every j, rear in stays {
+    is_as_planned(rear) or any i, front in stays {
+      i != j
+        and front.occupation.track == rear.occupation.track
+        and front.occupation.arrival <= rear.occupation.arrival < front.occupation.departure
     }
   }
 }

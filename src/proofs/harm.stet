@@ -69,6 +69,25 @@ proof fn standing_trains_fit(
     }
   } by {
     standing_within_holding(track, occupations, stays, time)
+    room_is_span_and_gap(track, stays, time)
+  }
+}
+
+proof fn holding_trains_fit(
+  tracks: [Track],
+  occupations: [Occupation],
+  stays: [Stay],
+  working: Working,
+) {
+  require timetable.is_valid(tracks, occupations) and always_allowed(tracks, stays, working)
+  claim trains_fit_with_approaches(tracks, stays)
+
+  prove every track in tracks {
+    every time: Seconds {
+      stays.sum(stay => room_held(stay, track, time)) <= track.usable_length + track.gap
+    }
+  } by {
+    room_is_span_and_gap(track, stays, time)
   }
 }
 
@@ -81,5 +100,12 @@ proof fn standing_within_holding(
   require covers(stays, occupations) and track.gap >= 0
   require every occupation in occupations { occupation.length > 0 }
   claim occupations.sum(train => room_taken(train, track, time))
-    <= rules.span(track, holders(stays, track, time)) + track.gap
+    <= stays.sum(stay => room_held(stay, track, time))
+}
+
+proof fn room_is_span_and_gap(track: Track, stays: [Stay], time: Int) {
+  claim stays.sum(stay => room_held(stay, track, time))
+    == rules.span(track, holders(stays, track, time)) + track.gap
+
+  if stays.size > 0 { room_is_span_and_gap(track, stays[..stays.size - 1], time) }
 }
