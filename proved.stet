@@ -1,11 +1,11 @@
-// What must never happen to a timetable that passes, said without the package's own definitions.
+// What must never happen to a timetable, said without the package's own definitions.
 // This file is only here for its proofs, and the package's users can't import it.
 
 must be proved
 
-part src/proofs/harm
+part src/proofs/harm, src/proofs/reports
 
-import ./platforms { Occupation, Seconds, Stay, Track }
+import ./platforms { Conflict, Occupation, Seconds, Stay, Track }
 
 // Without permissive entry, no two trains meet on a track, and no train overhangs one.
 pub fn passes_one_at_a_time(tracks: [Track], occupations: [Occupation]) -> Bool {
@@ -51,6 +51,59 @@ pub fn stays_when_sharing(tracks: [Track], occupations: [Occupation]) -> List<St
   stays
 }
 
+// A planner is told of every instant at which trains meet or overhang, and never of any other. So a
+// safe timetable passes. `stays` stands for the occupations as they were planned.
+pub fn conflicts_one_at_a_time(
+  tracks: [Track],
+  occupations: [Occupation],
+  stays: [Stay],
+) -> List<Conflict> {
+  claim if succeeds
+      and are_the_occupations(stays, occupations)
+      and stays.all(stay => is_as_planned(stay)) {
+    name_the_holders(result, tracks, stays) and every track in tracks {
+      every time: Seconds {
+        is_in_conflict(result, track, time)
+          == (stays_on(track, stays, time).size > 1 or is_overfull(track, stays, time))
+      }
+    }
+  }
+
+  found = platforms.check(tracks, occupations)
+  spec planned = entry.as_planned(occupations)
+  prove if are_the_occupations(stays, occupations) and stays.all(stay => is_as_planned(stay)) {
+    stays == planned
+  }
+
+  proof report_is_exact(found, tracks, planned, :exclusive)
+  if found is :conflicts(conflicts) { conflicts } else { [] }
+}
+
+// With permissive entry, that's every instant at which the trains don't fit. `stays` stands for the
+// occupations as the rule of cautious entry adjusts them, which a list of conflicts doesn't show.
+pub fn conflicts_when_sharing(
+  tracks: [Track],
+  occupations: [Occupation],
+  stays: [Stay],
+) -> List<Conflict> {
+  claim if succeeds
+      and are_the_occupations(stays, occupations)
+      and followers_are_cautious(tracks, stays)
+      and only_followers_are_cautious(stays) {
+    name_the_holders(result, tracks, stays) and every track in tracks {
+      every time: Seconds {
+        is_in_conflict(result, track, time) == is_overfull(track, stays, time)
+      }
+    }
+  }
+
+  found = platforms.check_permissive(tracks, occupations)
+  spec adjusted = entry.with_caution(tracks, occupations)
+  proof entry_laws_fix_the_stays(tracks, occupations, stays, adjusted)
+  proof report_is_exact(found, tracks, adjusted, :permissive)
+  if found is :conflicts(conflicts) { conflicts } else { [] }
+}
+
 spec fn are_the_occupations(stays: [Stay], occupations: [Occupation]) -> Bool {
   stays.size == occupations.size and every i, stay in stays { stay.occupation == occupations[i] }
 }
@@ -90,16 +143,20 @@ spec fn room_taken(train: Occupation, track: Track, time: Int) -> Int {
 
 spec fn trains_fit_with_approaches(tracks: [Track], stays: [Stay]) -> Bool {
   every track in tracks {
-    every time: Seconds {
-      stays.sum(stay => room_held(stay, track, time)) <= track.usable_length + track.gap
-    }
+    every time: Seconds { not is_overfull(track, stays, time) }
   }
 }
 
+spec fn is_overfull(track: Track, stays: [Stay], time: Int) -> Bool {
+  stays.sum(stay => room_held(stay, track, time)) > track.usable_length + track.gap
+}
+
 spec fn room_held(stay: Stay, track: Track, time: Int) -> Int {
-  train = stay.occupation
-  is_held = train.track == track.name and stay.start <= time < train.departure
-  if is_held { train.length + track.gap } else { 0 }
+  if holds(stay, track, time) { stay.occupation.length + track.gap } else { 0 }
+}
+
+spec fn holds(stay: Stay, track: Track, time: Int) -> Bool {
+  stay.occupation.track == track.name and stay.start <= time < stay.occupation.departure
 }
 
 spec fn followers_are_cautious(tracks: [Track], stays: [Stay]) -> Bool {
@@ -125,4 +182,28 @@ spec fn only_followers_are_cautious(stays: [Stay]) -> Bool {
         and front.occupation.arrival <= rear.occupation.arrival < front.occupation.departure
     }
   }
+}
+
+spec fn is_in_conflict(conflicts: [Conflict], track: Track, time: Int) -> Bool {
+  any conflict in conflicts {
+    conflict.track == track.name and conflict.from <= time < conflict.until
+  }
+}
+
+// Each conflict is on a known track, and names just the trains that hold it throughout.
+spec fn name_the_holders(conflicts: [Conflict], tracks: [Track], stays: [Stay]) -> Bool {
+  every conflict in conflicts {
+    conflict.from < conflict.until and any track in tracks {
+      track.name == conflict.track and every time in conflict.from..conflict.until {
+        is_permutation(
+          conflict.trains,
+          stays_on(track, stays, time).map(stay => stay.occupation.train),
+        )
+      }
+    }
+  }
+}
+
+spec fn stays_on(track: Track, stays: [Stay], time: Int) -> [Stay] {
+  stays.filter(stay => holds(stay, track, time))
 }

@@ -42,10 +42,6 @@ proof fn exclusive_stays_are_apart(tracks: [Track], occupations: [Occupation], s
   }
 }
 
-spec fn holds(stay: Stay, track: Track, time: Int) -> Bool {
-  stay.occupation.track == track.name and stay.start <= time < stay.occupation.departure
-}
-
 proof fn two_holders(stays: [Stay], track: Track, time: Int, i: Int, j: Int) {
   require 0 <= i < stays.size and 0 <= j < stays.size
   claim if i != j and holds(stays[i], track, time) and holds(stays[j], track, time) {
