@@ -26,6 +26,11 @@ pub type InvalidInput = timetable.InvalidInput
 pub type TrackFault = timetable.TrackFault
 pub type OccupationFault = timetable.OccupationFault
 
+// A third public function could offer permissive working without the mark, so none may reach the
+// code that judges a track or makes an entry cautious.
+claim never uses rules.breach except [check, check_permissive]
+claim never uses entry.with_caution except [check_permissive]
+
 // Checks a timetable under the normal rule, that a track holds one train at a time. A train also
 // has to fit its track. Nothing is adjusted, so each stay starts at its train's arrival.
 pub fn check(tracks: [Track], occupations: [Occupation]) -> Verdict fails InvalidInput

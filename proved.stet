@@ -1,5 +1,5 @@
 // What must never happen to a timetable, said without the package's own definitions.
-// This file is only here for its proofs, and the package's users can't import it.
+// This file is only here for its proofs, and the package's users can't call its functions.
 
 must be proved
 

@@ -41,3 +41,9 @@ done
 # The code behind the marked check can't be reached in its place.
 expect_refused rail/platforms/src/verdict 'verdict.judge([], [], :permissive) is :clear(_)' \
   "unknown-module: .* isn't public"
+expect_refused rail/platforms/proved 'proved.stays_when_sharing([], []) is none' \
+  'not-listed: .* is private'
+
+# The claims that keep other functions away from that code are in the one public module.
+public=$(cd "$package" && grep -l '^pub module' *.stet)
+test "$public" = platforms.stet || { echo "more than one module is public: $public"; exit 1; }
