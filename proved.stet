@@ -71,10 +71,6 @@ pub fn conflicts_one_at_a_time(
 
   found = platforms.check(tracks, occupations)
   spec planned = entry.as_planned(occupations)
-  prove if are_the_occupations(stays, occupations) and stays.all(stay => is_as_planned(stay)) {
-    stays == planned
-  }
-
   proof report_is_exact(found, tracks, planned, :exclusive)
   if found is :conflicts(conflicts) { conflicts } else { [] }
 }

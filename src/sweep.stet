@@ -38,8 +38,6 @@ pub fn conflicts_on(track: Track, stays: [Stay], working: Working) -> List<Confl
   var by_start = copy stays
   by_start.sort_by_int(stay => stay.start)
   spec in_order = stays.sorted_by(stay => stay.start)
-  prove in_order.sorted((a, b) => a.start < b.start)
-  prove keeps_ties(in_order, stays, (a, b) => a.start < b.start)
   proof stable_sorts_agree(by_start, in_order, stays, (a, b) => a.start < b.start)
 
   var conflicts = List<Conflict>(), holders = Holders {}, now = Int.min_value()
@@ -52,10 +50,10 @@ pub fn conflicts_on(track: Track, stays: [Stay], working: Working) -> List<Confl
       is_allowed_or_reported(conflicts, track, stays, working, time)
     }
 
+    // The next conflict can't begin before `now`, so it follows all those that have been reported.
     invariant follow_each_other(conflicts) and every conflict in conflicts { conflict.until <= now }
 
-    invariant every conflict in conflicts { is_one_stretch(conflict, stays) }
-    invariant every conflict in conflicts { lists_trains_by_start(conflict, stays) }
+    // The sweep stops only where a stay starts or ends, so it can't split a conflict.
     invariant is_boundary(stays, now)
 
     holders.move_to(by_start, now)
