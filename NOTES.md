@@ -11,7 +11,7 @@
 2. Without permissive entry, a timetable never passes with two trains on one track at once.
 3. A train that enters an occupied track holds it from exactly the track's cautious-entry time before its arrival. Every other train holds it from its arrival.
 4. A timetable that passes comes back whole: no occupation is lost, added, or changed apart from its start.
-5. Every conflict is reported, and every reported conflict is real, with the right trains, track and times.
+5. Every conflict is reported once, and every reported conflict is real, with the right trains, track and times.
 6. Trains only share a track through the marked permissive check, and a build that forbids that check can't call it.
 
 ## Other rules

@@ -36,7 +36,7 @@ A stay or a conflict includes its first second but not its end, so a train may a
 
 Both fail with `InvalidInput`, which gives the position of the first bad record, for an unknown or repeated track, a length that isn't positive, a negative gap or cautious-entry time, a departure that isn't after its arrival, or an arrival so early that a cautious entry wouldn't fit in 64 bits.
 
-A million occupations take about a second to check. Each conflict names all of its trains, so the report grows with the square of the number that are on one track at once: 5,000 of them take 1 GB.
+A million occupations take about a second to check. Each conflict names all of its trains, so the report grows with the square of the number that are on one track at once: 5,000 of them take 1 GB. So does the time, even if they all fit: 20,000 take about a second.
 
 ## Forbidding permissive entry
 `check_permissive` is marked as an opt-out. With these lines in its package.stet, a program that uses it doesn't build. `nobody may use other opt-outs` forbids it too.
@@ -48,14 +48,26 @@ limits
 
 ## What's proved
 These hold for every input:
-- In a clear timetable, the trains that hold a track at any instant fit its usable length, with their gaps. A train on its cautious approach counts.
+- In a clear timetable, every train is on a known track, and the trains that hold a track at any instant fit its usable length, with their gaps. A train on its cautious approach counts.
 - If `check` finds a timetable clear, no two occupations of one track overlap, and each starts at its arrival.
 - If `check_permissive` does, each train that enters an occupied track starts exactly that track's cautious-entry time early, and every other train starts at its arrival.
 - A clear verdict returns every occupation, unchanged and in order.
-- Any other verdict has at least one conflict, and every instant at which a track's rule is broken is inside a conflict on that track. Throughout each conflict, its trains are just those that hold the track, and they break the rule in the way that it says.
-- A check fails exactly when its input is invalid. It always ends, and never panics, given enough memory.
+- Any other verdict has at least one conflict, and every instant at which a track's rule is broken is inside a conflict on that track. Throughout each conflict, its trains are just those that hold the track, and they break the rule in the way that it says. So a safe timetable is always clear.
+- Conflicts come in the order of the tracks as given, and then of time, and no instant on a track is reported twice. Each runs from one start or departure on its track to the very next, so none is split in two.
+- A conflict lists its trains by their starts, and those that start together in the order given.
+- A check fails exactly when its input is invalid. The error names the first bad track, or if there's none, the first bad occupation, along with a fault that the record really has.
+- A check always ends, and never panics, given enough memory.
+
+The rules about fit, overlap and cautious entry are proved twice: against the definitions in src/, and against separate ones in proved.stet. So a slip in one set of definitions fails a proof. That goes for the stays that come back, and for which instants and trains are reported. What counts as invalid, what a conflict's `breach` says, and how conflicts are ordered and divided each have one definition, in src/, with tests beside it.
+
+The proofs stop at the values that the checks take and return. They read the spec as NOTES.md does, and assume the claims of Stet's standard library. They say nothing about time or memory.
+
+The compiler also checks that no public function but these two reaches the code that judges a track, and that only `check_permissive` reaches the code that makes an entry cautious. No rule is left to a check at run time.
 
 ## What's only tested
-- The order of the conflicts and of their trains, and that no conflict is repeated or split in two. Both checks are compared with a model that looks at every second.
-- Which record and fault an `InvalidInput` names, and the wording of the messages.
-- That a program's limits can forbid `check_permissive`, and that the code behind it can't be imported.
+- Which fault an `InvalidInput` names, if its record has several.
+- The wording of the messages for errors and conflicts.
+- That a program's limits can forbid `check_permissive`, and that it can't call the private code behind it.
+- That a million occupations can be checked, on one track or on 100,000. The times and sizes above were measured by hand.
+
+Both checks are also compared with a model that looks at every second.
