@@ -1,22 +1,77 @@
 #!/bin/sh
-# Adds the package to a new program, and shows that its proofs are accepted there too.
+# A user's build proves parts of the package again, and may reject what `stet prove` accepts here.
+# So this shows that a program can use all of the package, and still promise all that it does.
 set -e
 
 package=$PWD
 work=$(mktemp -d)
 trap 'rm -rf "$work"' EXIT
-cd "$work"
+
+# Starts a project in a new folder, with the package added to it.
+start() {
+  mkdir -p "$work/$1"
+  cd "$work/$1"
+  cp "$package/package.stet" .
+  quietly stet add "$package" rail/platforms
+}
+
+quietly() { "$@" > "$work/log" 2>&1 || { cat "$work/log"; exit 1; }; }
+
+start program
 mkdir src
-cp "$package/package.stet" .
-stet add "$package" rail/platforms > /dev/null
+grep '^must ' "$package/platforms.stet" > src/main.stet
+cat >> src/main.stet <<'END'
 
-cat > src/main.stet <<'END'
-must not panic
+import rail/platforms { InvalidInput, Occupation, Track, Verdict }
 
-import rail/platforms
+fn describe(verdict: Verdict) -> Text {
+  match verdict {
+    :clear(_) => "clear"
+    :conflicts(conflicts) => conflicts.map(conflict => "{conflict}").join("; ")
+  }
+}
 
-fn main() -> u8 { if platforms.check_permissive([], []) is :clear(_) { 0 } else { 1 } }
+fn report(tracks: [Track], occupations: [Occupation]) -> Text fails InvalidInput {
+  normal = describe(platforms.check(tracks, occupations))
+  permissive = describe(platforms.check_permissive(tracks, occupations))
+  "{normal} / {permissive}"
+}
+
+fn main() {
+  tracks = [Track { name: "1", usable_length: 300, gap: 5, cautious_entry: 9 }]
+  train = Occupation { train: "A", track: "1", length: 100, arrival: 0, departure: 60 }
+  for length in [100, 0] {
+    second = Occupation { ..train, train: "B", length, arrival: 30 }
+    Console.print(report(tracks, [train, second]) catch error { "{error}" })
+  }
+}
 END
 
-stet release > log 2>&1 || { cat log; exit 1; }
-out/main
+# A public function that's added later has to be called above too.
+for name in $(sed -n 's/^pub .*fn \([a-z_0-9]*\).*/\1/p' "$package/platforms.stet"); do
+  grep -q "platforms\.$name(" src/main.stet || { echo "the program never calls $name"; exit 1; }
+done
+
+quietly stet release
+out/main > printed
+diff - printed <<'END'
+track 1, A + B, from 30 s until 60 s: only one train may hold the track / clear
+occupations[1]: its length has to be more than 0
+END
+
+# Adding a package that's built on this one proves those parts again as well.
+start planner
+cat > planner.stet <<'END'
+pub module
+
+import rail/platforms { InvalidInput, Occupation, Track }
+
+pub fn passes(tracks: [Track], occupations: [Occupation]) -> Bool fails InvalidInput
+    uses platforms.check_permissive {
+  platforms.check(tracks, occupations) is :clear(_)
+    or platforms.check_permissive(tracks, occupations) is :clear(_)
+}
+END
+
+start office
+quietly stet add "$work/planner" acme/planner
