@@ -88,7 +88,7 @@ fn Timeline.of(track: Track, occupations: [Occupation]) -> Timeline {
 
 // Counts the trains that have arrived by this time and haven't yet departed.
 fn Timeline.standing_at(self, time: Seconds) -> Int {
-  proved require @arrivals.is_sorted() and @departures.is_sorted()
+  proved require are_in_order(@arrivals) and are_in_order(@departures)
   claim result == up_to(@arrivals, time) - up_to(@departures, time)
 
   arrived = @arrivals.partition_point(arrival => arrival <= time)

@@ -5,6 +5,9 @@ pub type Centimetres = Int
 // A time is counted from any origin that the caller likes, and may be before it.
 pub type Seconds = Int
 
+// This is a constant so that a `proved require` can ask for `is_valid` and call no code.
+const earliest_time: Seconds = Int.min_value()
+
 pub data Track {
   name: Text,
   usable_length: Centimetres,
@@ -88,8 +91,7 @@ fn Occupation.fault(self, track: Track) -> OccupationFault? {
 pub spec fn is_valid(tracks: [Track], occupations: [Occupation]) -> Bool {
   are_valid_tracks(tracks) and every occupation in occupations {
     occupation.length > 0 and occupation.arrival < occupation.departure and any track in tracks {
-      track.name == occupation.track
-        and occupation.arrival - track.cautious_entry >= Int.min_value()
+      track.name == occupation.track and occupation.arrival - track.cautious_entry >= earliest_time
     }
   }
 }
@@ -135,7 +137,7 @@ spec fn Occupation.has_fault(self, fault: OccupationFault, tracks: [Track]) -> B
     :length_not_positive => @length <= 0
     :departure_not_after_arrival => @departure <= @arrival
     :arrival_out_of_range => any track in tracks {
-      track.name == @track and @arrival - track.cautious_entry < Int.min_value()
+      track.name == @track and @arrival - track.cautious_entry < earliest_time
     }
   }
 }

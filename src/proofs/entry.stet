@@ -12,8 +12,12 @@ spec fn standing(occupations: [Occupation], time: Int) -> Int {
 
 spec fn up_to(times: [Int], limit: Int) -> Int { times.count(time => time <= limit) }
 
+// This stands in for `is_sorted`, which is code, and so can't be called from a `proved require`
+// without making a user's build doubt that it returns.
+spec fn are_in_order(times: [Int]) -> Bool { times.sorted((a, b) => a < b) }
+
 spec fn Timeline.counts(self, occupations: [Occupation]) -> Bool {
-  @arrivals.is_sorted() and @departures.is_sorted() and every time: Seconds {
+  are_in_order(@arrivals) and are_in_order(@departures) and every time: Seconds {
     up_to(@arrivals, time) - up_to(@departures, time) == standing(occupations, time)
   }
 }
