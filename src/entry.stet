@@ -47,10 +47,11 @@ type Timeline { track: Track, arrivals: List<Seconds>, departures: List<Seconds>
 
 fn timelines_by_track(tracks: [Track], occupations: [Occupation]) -> Map<Text, Timeline> {
   proved require every occupation in occupations { occupation.arrival < occupation.departure }
-  claim every occupation in occupations {
-    if tracks.any(track => track.name == occupation.track) { result.has(occupation.track) }
+  proved require every occupation in occupations {
+    any track in tracks { track.name == occupation.track }
   }
 
+  claim every occupation in occupations { result.has(occupation.track) }
   claim every name, timeline in result { timeline.is_for(name, tracks, occupations) }
 
   by_track = occupations.group_by(occupation => occupation.track)

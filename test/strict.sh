@@ -59,6 +59,20 @@ track 1, A + B, from 30 s until 60 s: only one train may hold the track / clear
 occupations[1]: its length has to be more than 0
 END
 
+# What's proved again depends on what a program calls, so each check is also released by itself.
+for name in check check_permissive; do
+  grep '^must ' "$package/platforms.stet" > src/main.stet
+  cat >> src/main.stet <<END
+
+import rail/platforms
+
+fn main() -> u8 { if platforms.$name([], []) is :clear(_) { 0 } else { 1 } }
+END
+
+  quietly stet release
+  out/main
+done
+
 # Adding a package that's built on this one proves those parts again as well.
 start planner
 cat > planner.stet <<'END'
