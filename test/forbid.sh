@@ -5,11 +5,16 @@ set -e
 package=$PWD
 work=$(mktemp -d)
 trap 'rm -rf "$work"' EXIT
-cd "$work"
-mkdir src
+mkdir -p "$work/program/src"
+cd "$work/program"
 cp "$package/package.stet" .
-stet add "$package" rail/platforms > /dev/null
+stet add "$package" rail/platforms > added
 cp package.stet unlimited
+
+# A function of the package's own that wrapped the marked check would get round a ban on opt-outs.
+# It would also need a grant, so the package mustn't ask for one.
+asks_for_grant='will need `may use platforms.check_permissive`'
+if grep "$asks_for_grant" added; then exit 1; fi
 
 # Builds a program from an import and an expression to print.
 build() {
@@ -47,3 +52,30 @@ expect_refused rail/platforms/proved 'proved.stays_when_sharing([], []) is none'
 # The claims that keep other functions away from that code are in the one public module.
 public=$(cd "$package" && grep -l '^pub module' *.stet)
 test "$public" = platforms.stet || { echo "more than one module is public: $public"; exit 1; }
+
+# Another package can only use the marked check with a grant, and a ban overrules the grant.
+mkdir ../planner
+cp "$package/package.stet" ../planner
+(cd ../planner && stet add "$package" rail/platforms > /dev/null)
+cat > ../planner/planner.stet <<END
+pub module
+
+import rail/platforms { InvalidInput }
+
+pub fn passes() -> Bool fails InvalidInput uses platforms.check_permissive { $permissive }
+END
+
+cp unlimited package.stet
+stet add ../planner acme/planner > added
+grep -q "$asks_for_grant" added || { cat added; exit 1; }
+expect_refused acme/planner 'planner.passes()' package-not-granted
+
+awk '{ print } /^package acme/ { print "  may use platforms.check_permissive" }' package.stet \
+  > granted
+cp granted package.stet
+expect_runs acme/planner 'planner.passes()'
+
+for banned in rail/platforms.check_permissive 'other opt-outs'; do
+  { cat granted; printf '\nlimits\n  nobody may use %s\n' "$banned"; } > package.stet
+  expect_refused acme/planner 'planner.passes()' 'over-limits: .*check_permissive'
+done
