@@ -34,6 +34,8 @@ Both return a `Verdict`:
 
 A stay or a conflict includes its first second but not its end, so a train may arrive as another departs. NOTES.md has the other choices that were made, such as for trains that arrive together.
 
+A clear verdict is only about lengths and times. It doesn't say that a train can get out past the others on its track, or that it isn't on two tracks at once.
+
 Both fail with `InvalidInput`, which gives the position of the first bad record, for an unknown or repeated track, a length that isn't positive, a negative gap or cautious-entry time, a departure that isn't after its arrival, or an arrival so early that a cautious entry wouldn't fit in 64 bits.
 
 A million occupations take about a second to check. Each conflict names all of its trains, so the report grows with the square of the number that are on one track at once: 5,000 of them take 1 GB. So does the time, even if they all fit: 20,000 take about a second.
@@ -45,6 +47,8 @@ A million occupations take about a second to check. Each conflict names all of i
 limits
   nobody may use rail/platforms.check_permissive
 ```
+
+The ban covers the program's other packages too. Without it, a package that calls the check still needs the grant `may use platforms.check_permissive`.
 
 ## What's proved
 These hold for every input:
@@ -62,12 +66,13 @@ The rules about fit, overlap and cautious entry are proved twice: against the de
 
 The proofs stop at the values that the checks take and return. They read the spec as NOTES.md does, and assume the claims of Stet's standard library. They say nothing about time or memory.
 
-The compiler also checks that no public function but these two reaches the code that judges a track, and that only `check_permissive` reaches the code that makes an entry cautious. No rule is left to a check at run time.
+The compiler also checks that the code that judges a track is only reached through these two functions, and the code that makes an entry cautious only through `check_permissive`. No rule is left to a check at run time.
 
 ## What's only tested
 - Which fault an `InvalidInput` names, if its record has several.
 - The wording of the messages for errors and conflicts.
-- That a program's limits can forbid `check_permissive`, and that it can't call the private code behind it.
+- That a program's limits can forbid `check_permissive`, and that it can't get round them through the private code, a wrapper or another package.
+- That a program can call either check and still be released under `must not panic` and `must terminate`.
 - That a million occupations can be checked, on one track or on 100,000. The times and sizes above were measured by hand.
 
 Both checks are also compared with a model that looks at every second.
