@@ -14,6 +14,8 @@ import ./src/verdict
 
 pub type Centimetres = timetable.Centimetres
 pub type Seconds = timetable.Seconds
+pub type End = timetable.End
+pub type OpenEnds = timetable.OpenEnds
 pub type Track = timetable.Track
 pub type Occupation = timetable.Occupation
 

@@ -8,6 +8,9 @@ pub type Seconds = Int
 // This is a constant so that a `proved require` can ask for `is_valid` and call no code.
 const earliest_time: Seconds = Int.min_value()
 
+pub type End = west | east
+pub type OpenEnds = west | east | both
+
 pub data Track {
   name: Text,
   usable_length: Centimetres,
@@ -15,6 +18,8 @@ pub data Track {
   gap: Centimetres,
   // How long before its arrival a train starts to hold this track, if it finds it occupied.
   cautious_entry: Seconds,
+  // If this is left out, the track's trains may leave in any order.
+  open_ends: OpenEnds? = none,
 }
 
 // A train stands on the named track from its arrival up to, but not including, its departure.
@@ -24,6 +29,9 @@ pub data Occupation {
   length: Centimetres,
   arrival: Seconds,
   departure: Seconds,
+  // On a track with one open end, an end that's left out means that end.
+  enters_by: End? = none,
+  leaves_by: End? = none,
 }
 
 // Input that can't be checked. The position is that of the record in its list, counted from 0.
@@ -41,6 +49,9 @@ pub table OccupationFault     | explanation: Str {
   length_not_positive         | "its length has to be more than 0"
   departure_not_after_arrival | "its departure has to be after its arrival"
   arrival_out_of_range        | "a cautious entry would start before the earliest 64-bit time"
+  closed_end                  | "it names an end of its track that's closed"
+  missing_end                 | "it has to name both of its ends, since its track is open at both"
+  unexpected_end              | "it names an end, but its track doesn't say which are open"
 }
 
 InvalidInput is Shown {
@@ -85,13 +96,34 @@ fn Occupation.fault(self, track: Track) -> OccupationFault? {
   // An occupation that took no time would pass through any other train unnoticed.
   if @departure <= @arrival { return :departure_not_after_arrival }
   if @arrival.checked_sub(track.cautious_entry) is none { return :arrival_out_of_range }
-  none
+  end_fault(track.open_ends, @enters_by) else end_fault(track.open_ends, @leaves_by)
+}
+
+table end_fault(open_ends: OpenEnds?, named: End?) -> OccupationFault? {
+  none        | some(_)     => :unexpected_end
+  some(:west) | some(:east) => :closed_end
+  some(:east) | some(:west) => :closed_end
+  some(:both) | none        => :missing_end
+  _           | _           => none
 }
 
 pub spec fn is_valid(tracks: [Track], occupations: [Occupation]) -> Bool {
   are_valid_tracks(tracks) and every occupation in occupations {
     occupation.length > 0 and occupation.arrival < occupation.departure and any track in tracks {
-      track.name == occupation.track and occupation.arrival - track.cautious_entry >= earliest_time
+      track.name == occupation.track
+        and occupation.arrival - track.cautious_entry >= earliest_time
+        and has_valid_ends(occupation, track)
+    }
+  }
+}
+
+pub spec fn has_valid_ends(occupation: Occupation, track: Track) -> Bool {
+  every named in [occupation.enters_by, occupation.leaves_by] {
+    match track.open_ends {
+      none => named is none
+      some(:west) => named != End.east
+      some(:east) => named != End.west
+      some(:both) => named is not none
     }
   }
 }
@@ -139,8 +171,21 @@ spec fn Occupation.has_fault(self, fault: OccupationFault, tracks: [Track]) -> B
     :arrival_out_of_range => any track in tracks {
       track.name == @track and @arrival - track.cautious_entry < earliest_time
     }
+    :closed_end => any track in tracks {
+      track.name == @track
+        and ((track.open_ends == OpenEnds.west and @names(End.east))
+          or (track.open_ends == OpenEnds.east and @names(End.west)))
+    }
+    :missing_end => any track in tracks {
+      track.name == @track and track.open_ends == OpenEnds.both and @names(none)
+    }
+    :unexpected_end => any track in tracks {
+      track.name == @track and track.open_ends is none and (@names(End.west) or @names(End.east))
+    }
   }
 }
+
+spec fn Occupation.names(self, end: End?) -> Bool { @enters_by == end or @leaves_by == end }
 
 spec fn is_index_of(by_name: Map<Text, Track>, tracks: [Track]) -> Bool {
   (every track in tracks { by_name.get(track.name) == track })

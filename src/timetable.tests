@@ -51,6 +51,49 @@ test "a record with several faults is refused for the first of them" {
   )
 }
 
+// Returns the fault that's found in an occupation with these ends, if there is one.
+fn fault_of_ends(open_ends: OpenEnds?, enters_by: End?, leaves_by: End?) -> OccupationFault? {
+  validate([Track { ..north, open_ends }], [Occupation { ..local, enters_by, leaves_by }]) catch e {
+    :occupation(0, fault) = e else panic("only the occupation can be at fault")
+    return fault
+  }
+
+  none
+}
+
+test fault_of_ends {
+  none, none, none    => none
+  none, :west, none   => :unexpected_end
+  none, none, :east   => :unexpected_end
+  none, :east, :west  => :unexpected_end
+  :west, none, none   => none
+  :west, :west, :west => none
+  :west, :east, none  => :closed_end
+  :west, :west, :east => :closed_end
+  :east, none, none   => none
+  :east, :east, :east => none
+  :east, :west, :east => :closed_end
+  :east, none, :west  => :closed_end
+  :both, :west, :east => none
+  :both, :east, :east => none
+  :both, none, :west  => :missing_end
+  :both, :west, none  => :missing_end
+  :both, none, none   => :missing_end
+}
+
+test "a fault in an occupation's ends comes after its other faults" {
+  open_ends: OpenEnds? = each(none, OpenEnds.east, OpenEnds.both)
+  west = Occupation { ..local, enters_by: :west }
+  (bad, fault) = each(
+    (Occupation { ..west, length: 0 }, OccupationFault.length_not_positive),
+    (Occupation { ..west, departure: 0 }, OccupationFault.departure_not_after_arrival),
+    (Occupation { ..west, arrival: Int.min_value() }, OccupationFault.arrival_out_of_range),
+  )
+
+  expect validate([Track { ..north, open_ends }], [bad]) fails :occupation(0, found)
+    and found == fault
+}
+
 test "each fault has its own explanation" {
   expect TrackFault.all.map(fault => "{InvalidInput.track(7, fault)}") == [
     "tracks[7]: its usable length has to be more than 0",
@@ -64,6 +107,9 @@ test "each fault has its own explanation" {
     "occupations[7]: its length has to be more than 0",
     "occupations[7]: its departure has to be after its arrival",
     "occupations[7]: a cautious entry would start before the earliest 64-bit time",
+    "occupations[7]: it names an end of its track that's closed",
+    "occupations[7]: it has to name both of its ends, since its track is open at both",
+    "occupations[7]: it names an end, but its track doesn't say which are open",
   ]
 }
 
