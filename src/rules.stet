@@ -1,14 +1,18 @@
 // Which trains may hold one track at the same time.
 
-import ./timetable { Occupation, Seconds, Track }
+import ./timetable { End, Occupation, Seconds, Track }
 
 // An adjusted occupation. The train holds its track from `start` up to its departure.
 pub data Stay { occupation: Occupation, start: Seconds, is_cautious: Bool }
 
 pub type Working = exclusive | permissive
 
-// The centimetres that are needed are an i128, so that no sum of lengths can overflow.
-pub type Breach = overlap | too_long(i128)
+pub type Breach =
+  | overlap
+  // The centimetres that are needed are an i128, so that no sum of lengths can overflow.
+  | too_long(i128)
+  // A departing train can't reach this end, because others are in its way.
+  | blocked(End)
 
 // Returns what's wrong with having these trains on the track together, if anything is.
 pub fn breach(track: Track, present: [Stay], working: Working) -> Breach? {
@@ -48,5 +52,6 @@ pub spec fn describes(breach: Breach, track: Track, present: [Stay], working: Wo
       and present.size > 0
       and needed == span(track, present)
       and needed > track.usable_length
+    :blocked(_) => false
   }
 }
