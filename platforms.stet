@@ -6,6 +6,7 @@ must be proved
 must not panic
 must terminate
 
+import ./src/blocking
 import ./src/entry
 import ./src/rules
 import ./src/sweep
@@ -31,6 +32,7 @@ pub type OccupationFault = timetable.OccupationFault
 // A third public function could offer permissive working without the mark, so none may reach the
 // code that judges a track or makes an entry cautious.
 claim never uses rules.breach except [check, check_permissive]
+claim never uses blocking.conflicts_on except [check, check_permissive]
 claim never uses entry.with_caution except [check_permissive]
 
 // Checks a timetable under the normal rule, that a track holds one train at a time. A train also
@@ -49,7 +51,8 @@ pub fn check(tracks: [Track], occupations: [Occupation]) -> Verdict fails Invali
 
 // Checks a timetable in which trains may share a track, as long as they fit with the gaps between
 // them. A train that enters an occupied track holds it from the track's cautious-entry time before
-// its arrival, and its length counts from then.
+// its arrival, and its length counts from then. On a track that says which ends are open, each
+// train also has to be able to get out.
 pub restricted fn check_permissive(tracks: [Track], occupations: [Occupation]) -> Verdict
     fails InvalidInput uses nothing {
   weakens "A train may run into a platform track that another train occupies."

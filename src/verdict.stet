@@ -1,5 +1,6 @@
 // Judges a whole timetable, track by track, once the start of each stay is known.
 
+import ./blocking
 import ./rules { Stay, Working }
 import ./sweep { Conflict }
 import ./timetable { Seconds, Track }
@@ -26,11 +27,37 @@ pub fn judge(tracks: [Track], take stays: List<Stay>, working: Working) -> Verdi
     }
 
     if by_track.get(track.name) is some(group) {
-      conflicts.append(sweep.conflicts_on(track, group, working))
+      conflicts.append(conflicts_on(track, group, working))
     }
   }
 
   if conflicts.is_empty() { :clear(stays) } else { :conflicts(conflicts) }
+}
+
+fn conflicts_on(track: Track, stays: [Stay], working: Working) -> List<Conflict> {
+  stretches = sweep.conflicts_on(track, stays, working)
+
+  // Without permissive entry, a train in another's way has already been reported as an overlap.
+  if working is :exclusive or track.open_ends is none { return stretches }
+  merge(stretches, blocking.conflicts_on(track, stays))
+}
+
+// Merges two lists by the times at which their conflicts begin. On a tie, a stretch comes first.
+fn merge(stretches: [Conflict], blocked: [Conflict]) -> List<Conflict> {
+  var merged = List<Conflict>(), next = 0
+  for conflict in blocked {
+    while stretches.get(next) is some(stretch) and stretch.from <= conflict.from {
+      decreases stretches.size - next
+
+      merged.push(stretch)
+      next += 1
+    }
+
+    merged.push(conflict)
+  }
+
+  merged.extend(stretches[next..])
+  merged
 }
 
 // A clear verdict means that the rules hold throughout. Any other lists just where they don't.
