@@ -1,6 +1,6 @@
-// Compares both checks with a slow model that's written from SPEC.md, and looks at every second.
+// Compares both checks with a slow model that's written from the rules, and looks at every second.
 
-import platforms { Breach, Conflict, Occupation, Stay, Track, Verdict }
+import platforms { Breach, Conflict, End, Occupation, OpenEnds, Stay, Track, Verdict }
 
 // The numbers are small, so that ties, touching times and exact fits are common.
 type Small = Int where 0 <= it <= 5
@@ -47,11 +47,53 @@ fn model_breach(track: Track, present: [Stay], is_permissive: Bool) -> Breach? {
   if needed > track.usable_length { :too_long(needed) } else { none }
 }
 
+fn model_end(track: Track, named: End?) -> End {
+  if named is some(end) { end } else if track.open_ends is some(:west) { :west } else { :east }
+}
+
+// Lets the track's trains in one by one, and returns their numbers from west to east.
+fn model_line(track: Track, stays: [Stay]) -> List<Int> {
+  var line = List<Int>()
+  for second in first_second..last_second {
+    for number, stay in stays {
+      if stay.occupation.track != track.name or stay.occupation.arrival != second { continue }
+      match model_end(track, stay.occupation.enters_by) {
+        :west => line.insert(0, number)
+        :east => line.push(number)
+      }
+    }
+  }
+
+  line
+}
+
+// Walks from a departing train to the end by which it leaves, and reports the trains that it meets.
+fn model_departure(track: Track, stays: [Stay], line: [Int], number: Int) -> Conflict? {
+  own = stays[number].occupation
+  end = model_end(track, own.leaves_by)
+  place = try line.find(number)
+  way_out = if end is :west { line[..place].reversed() } else { copy line[place + 1..] }
+  var trains: List<Text> = [own.train], until = own.departure
+  for other in way_out.map(at => stays[at]) {
+    departure = other.occupation.departure
+    goes_the_other_way = model_end(track, other.occupation.leaves_by) != end
+    if other.start < own.departure
+        and (departure > own.departure or (departure == own.departure and goes_the_other_way)) {
+      trains.push(other.occupation.train)
+      until = max(until, departure)
+    }
+  }
+
+  if trains.size == 1 { return none }
+  Conflict { track: track.name, trains, from: own.departure, until, breach: :blocked(end) }
+}
+
 fn model(tracks: [Track], occupations: [Occupation], is_permissive: Bool) -> Verdict {
   stays = model_stays(tracks, occupations, is_permissive)
   var conflicts = List<Conflict>()
   for track in tracks {
-    var previous = List<Stay>()
+    line = model_line(track, stays)
+    var previous = List<Stay>(), latest_stretch = 0
     for second in first_second..last_second {
       present = stays
         .filter(stay => stay.occupation.track == track.name)
@@ -60,9 +102,10 @@ fn model(tracks: [Track], occupations: [Occupation], is_permissive: Bool) -> Ver
 
       if model_breach(track, present, is_permissive) is some(breach) {
         if present == previous {
-          conflicts[conflicts.size - 1].until += 1
+          conflicts[latest_stretch].until += 1
         } else {
           trains = present.map(stay => stay.occupation.train)
+          latest_stretch = conflicts.size
           conflicts.push(Conflict {
             track: track.name,
             trains,
@@ -74,6 +117,14 @@ fn model(tracks: [Track], occupations: [Occupation], is_permissive: Bool) -> Ver
       }
 
       previous = present
+      for number, stay in stays {
+        if is_permissive
+            and track.open_ends is not none
+            and stay.occupation.departure == second
+            and model_departure(track, stays, line, number) is some(conflict) {
+          conflicts.push(conflict)
+        }
+      }
     }
   }
 
@@ -124,6 +175,67 @@ test "both checks agree with the model on every small timetable of three trains"
         ]
 
         expect platforms.check(tracks, occupations) == model(tracks, occupations, false)
+        expect platforms.check_permissive(tracks, occupations) == model(tracks, occupations, true)
+      }
+    }
+  }
+}
+
+// Returns an end that an occupation may give for this track, as near to the wish as it allows.
+fn valid_end(open_ends: OpenEnds?, wish: End?) -> End? {
+  match try open_ends {
+    :west => wish.map(_ => End.west)
+    :east => wish.map(_ => End.east)
+    :both => wish else End.west
+  }
+}
+
+type Journey { row: Row, enters_by: End?, leaves_by: End? }
+
+test "both checks agree with the model on tracks with ends" (
+  layouts: [Layout; 3],
+  ends: [OpenEnds?; 3],
+  journeys: List<Journey>,
+) {
+  tracks =
+    List.filled_by(3, i => Track { ..track_of(track_names[i], layouts[i]), open_ends: ends[i] })
+  occupations = List.filled_by(journeys.size, i => {
+    Journey { row, enters_by, leaves_by } = journeys[i]
+    Occupation {
+      ..occupation_of(i, row),
+      enters_by: valid_end(ends[row.track], enters_by),
+      leaves_by: valid_end(ends[row.track], leaves_by),
+    }
+  })
+
+  expect platforms.check(tracks, occupations) == model(tracks, occupations, false)
+  expect platforms.check_permissive(tracks, occupations) == model(tracks, occupations, true)
+}
+
+test "blocked trains agree with the model on every small timetable of three trains" {
+  set_time_limit(120s)
+  open_ends = each(OpenEnds.all)
+  tracks = [Track { name: "1", usable_length: 4, gap: 1, cautious_entry: each(0, 2), open_ends }]
+  ends: List<End?> = if open_ends is :both { [End.west, End.east] } else { [none] }
+  var choices = List<Occupation>()
+  for arrival in 0..3 {
+    for departure in arrival + 1..=3 {
+      times = Occupation { train: "", track: "1", length: 1, arrival, departure }
+      for enters_by in ends {
+        for leaves_by in ends { choices.push(Occupation { ..times, enters_by, leaves_by }) }
+      }
+    }
+  }
+
+  for a in choices {
+    for b in choices {
+      for c in choices {
+        occupations = [
+          Occupation { ..a, train: "A" },
+          Occupation { ..b, train: "B" },
+          Occupation { ..c, train: "C" },
+        ]
+
         expect platforms.check_permissive(tracks, occupations) == model(tracks, occupations, true)
       }
     }
