@@ -168,8 +168,11 @@ pub spec fn is_allowed_or_reported(
   rules.is_allowed(track, holding(stays, time), working) or is_reported(conflicts, track, time)
 }
 
+// A blocked train's conflict doesn't count, so it can't hide one about overlap or length.
 pub spec fn is_reported(conflicts: [Conflict], track: Track, time: Int) -> Bool {
   any conflict in conflicts {
-    conflict.track == track.name and conflict.from <= time < conflict.until
+    conflict.track == track.name
+      and conflict.breach is not :blocked(_)
+      and conflict.from <= time < conflict.until
   }
 }
