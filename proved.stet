@@ -3,13 +3,16 @@
 
 must be proved
 
-part src/proofs/harm, src/proofs/reports
+part src/proofs/exits, src/proofs/harm, src/proofs/reports
 
-import ./platforms { Conflict, Occupation, Seconds, Stay, Track }
+import ./platforms { Conflict, End, Occupation, Seconds, Stay, Track }
 
 // Without permissive entry, no two trains meet on a track, and no train overhangs one.
 pub fn passes_one_at_a_time(tracks: [Track], occupations: [Occupation]) -> Bool {
   claim if succeeds and result { are_apart(occupations) and trains_fit(tracks, occupations) }
+
+  // Nor does a train go through another, or through a closed end.
+  claim if succeeds and result { trains_get_in_and_out(tracks, occupations) }
 
   :clear(stays) = platforms.check(tracks, occupations) else return false
   proof exclusive_stays_are_apart(tracks, occupations, stays)
@@ -45,9 +48,13 @@ pub fn stays_when_sharing(tracks: [Track], occupations: [Occupation]) -> List<St
     trains_fit(tracks, occupations) and trains_fit_with_approaches(tracks, stays)
   }
 
+  // No train goes through another, or through a closed end.
+  claim if succeeds and result is not none { trains_get_in_and_out(tracks, occupations) }
+
   :clear(stays) = platforms.check_permissive(tracks, occupations) else return none
   proof standing_trains_fit(tracks, occupations, stays, :permissive)
   proof holding_trains_fit(tracks, occupations, stays, :permissive)
+  proof unblocked_trains_get_out(tracks, occupations, stays)
   stays
 }
 
@@ -69,9 +76,12 @@ pub fn conflicts_one_at_a_time(
     }
   }
 
+  claim if succeeds { result.all(conflict => conflict.breach is not :blocked(_)) }
+
   found = platforms.check(tracks, occupations)
   spec planned = entry.as_planned(occupations)
   proof report_is_exact(found, tracks, planned, :exclusive)
+  proof none_is_blocked(found, tracks, planned)
   if found is :conflicts(conflicts) { conflicts } else { [] }
 }
 
@@ -82,10 +92,11 @@ pub fn conflicts_when_sharing(
   occupations: [Occupation],
   stays: [Stay],
 ) -> List<Conflict> {
-  claim if succeeds
-      and are_the_occupations(stays, occupations)
-      and followers_are_cautious(tracks, stays)
-      and only_followers_are_cautious(stays) {
+  spec are_adjusted = are_the_occupations(stays, occupations)
+    and followers_are_cautious(tracks, stays)
+    and only_followers_are_cautious(stays)
+
+  claim if succeeds and are_adjusted {
     name_the_holders(result, tracks, stays) and every track in tracks {
       every time: Seconds {
         is_in_conflict(result, track, time) == is_overfull(track, stays, time)
@@ -93,10 +104,14 @@ pub fn conflicts_when_sharing(
     }
   }
 
+  // A train is reported as blocked at just those seconds in which one would run into another.
+  claim if succeeds and are_adjusted { warn_of_just_the_collisions(result, tracks, stays) }
+
   found = platforms.check_permissive(tracks, occupations)
   spec adjusted = entry.with_caution(tracks, occupations)
   proof entry_laws_fix_the_stays(tracks, occupations, stays, adjusted)
   proof report_is_exact(found, tracks, adjusted, :permissive)
+  proof warnings_are_exact(found, tracks, occupations, adjusted)
   if found is :conflicts(conflicts) { conflicts } else { [] }
 }
 
@@ -182,19 +197,24 @@ spec fn only_followers_are_cautious(stays: [Stay]) -> Bool {
 
 spec fn is_in_conflict(conflicts: [Conflict], track: Track, time: Int) -> Bool {
   any conflict in conflicts {
-    conflict.track == track.name and conflict.from <= time < conflict.until
+    conflict.track == track.name
+      and conflict.breach is not :blocked(_)
+      and conflict.from <= time < conflict.until
   }
 }
 
-// Each conflict is on a known track, and names just the trains that hold it throughout.
+// Each conflict about overlap or length is on a known track, and names just the trains that hold it
+// throughout.
 spec fn name_the_holders(conflicts: [Conflict], tracks: [Track], stays: [Stay]) -> Bool {
   every conflict in conflicts {
-    conflict.from < conflict.until and any track in tracks {
-      track.name == conflict.track and every time in conflict.from..conflict.until {
-        is_permutation(
-          conflict.trains,
-          stays_on(track, stays, time).map(stay => stay.occupation.train),
-        )
+    if conflict.breach is not :blocked(_) {
+      conflict.from < conflict.until and any track in tracks {
+        track.name == conflict.track and every time in conflict.from..conflict.until {
+          is_permutation(
+            conflict.trains,
+            stays_on(track, stays, time).map(stay => stay.occupation.train),
+          )
+        }
       }
     }
   }
@@ -202,4 +222,79 @@ spec fn name_the_holders(conflicts: [Conflict], tracks: [Track], stays: [Stay]) 
 
 spec fn stays_on(track: Track, stays: [Stay], time: Int) -> [Stay] {
   stays.filter(stay => holds(stay, track, time))
+}
+
+// On a track that says which ends are open, each train has an open end to enter by and one to leave
+// by, and two that stand there together can part without passing each other.
+spec fn trains_get_in_and_out(tracks: [Track], occupations: [Occupation]) -> Bool {
+  every track in tracks {
+    every i, first in occupations {
+      if track.open_ends is not none and first.track == track.name {
+        way_through(track, first.enters_by) is not none
+          and way_through(track, first.leaves_by) is not none
+          and every j, second in occupations {
+            if second.track == track.name
+                and (first.arrival < second.arrival or (first.arrival == second.arrival and i < j))
+                and second.arrival < first.departure {
+              can_part(track, first, second)
+            }
+          }
+      }
+    }
+  }
+}
+
+// The open end that a train uses, if there is one.
+spec fn way_through(track: Track, named: End?) -> End? {
+  match try track.open_ends {
+    :west => if named == End.east { none } else { End.west }
+    :east => if named == End.west { none } else { End.east }
+    :both => named
+  }
+}
+
+// The second train to enter stands between the first and the end that it came in by. Whichever
+// departs sooner mustn't head for the other, and if they depart together, they mustn't both do so.
+spec fn can_part(track: Track, first: Occupation, second: Occupation) -> Bool {
+  second_side = way_through(track, second.enters_by)
+  first_heads_for_second = way_through(track, first.leaves_by) == second_side
+  second_heads_for_first = way_through(track, second.leaves_by) != second_side
+  if first.departure < second.departure { return not first_heads_for_second }
+  if second.departure < first.departure { return not second_heads_for_first }
+  not (first_heads_for_second and second_heads_for_first)
+}
+
+spec fn warn_of_just_the_collisions(conflicts: [Conflict], tracks: [Track], stays: [Stay]) -> Bool {
+  (every conflict in conflicts {
+    any track in tracks { track.name == conflict.track }
+  })
+    and every track in tracks {
+      every time: Seconds {
+        warn_at(conflicts, track, time) == any_collide(track, stays, time)
+      }
+    }
+}
+
+spec fn warn_at(conflicts: [Conflict], track: Track, time: Int) -> Bool {
+  any conflict in conflicts {
+    conflict.track == track.name and conflict.breach is :blocked(_) and conflict.from == time
+  }
+}
+
+spec fn any_collide(track: Track, stays: [Stay], time: Int) -> Bool {
+  any j, b in stays {
+    any i in 0..j { collide(track, stays[i], b, time) }
+  }
+}
+
+// Whether one of two trains would run into the other by departing at this time. `a` was given
+// before `b`. The second to enter counts from the start of its approach.
+spec fn collide(track: Track, a: Stay, b: Stay, time: Int) -> Bool {
+  (first, second) = if a.occupation.arrival <= b.occupation.arrival { (a, b) } else { (b, a) }
+  track.open_ends is not none
+    and a.occupation.track == track.name
+    and b.occupation.track == track.name
+    and second.start < first.occupation.departure
+    and time == min(a.occupation.departure, b.occupation.departure)
+    and not can_part(track, first.occupation, second.occupation)
 }
