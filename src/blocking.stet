@@ -19,7 +19,6 @@ pub fn conflicts_on(track: Track, stays: [Stay]) -> List<Conflict> {
   open_ends = track.open_ends else return []
   var by_start = List.filled_by(stays.size, number => Visit.of(stays[number], number, open_ends))
   spec visits = by_start
-  prove are_visits(visits, track, stays)
   var by_departure = copy by_start
   by_start.sort_by_int(visit => visit.start)
   by_departure.sort_by_int(visit => visit.departure)
@@ -30,20 +29,15 @@ pub fn conflicts_on(track: Track, stays: [Stay]) -> List<Conflict> {
   for at, leaving in by_departure {
     // `present` has the trains that hold the track just before `now`, the latest departure so far.
     invariant 0 <= started <= by_start.size and present == still_there(by_start[..started], now)
-    invariant every visit in by_start[..started] { visit.start < now }
     invariant every visit in by_departure[at..] { now <= visit.departure }
 
+    // Each blocked departure so far has been reported in its turn, and nothing else has.
     invariant are_reported_so_far(conflicts, by_departure[..at], track, stays)
-    invariant conflicts.sorted((a, b) => a.from < b.from)
     invariant every conflict in conflicts { conflict.from <= now }
 
     proof departures_accumulate(by_start[..started], now, leaving.departure)
     while by_start.get(started) is some(visit) and visit.start < leaving.departure {
       decreases by_start.size - started
-      invariant 0 <= started <= by_start.size
-      invariant still_there(present, leaving.departure)
-        == still_there(by_start[..started], leaving.departure)
-      invariant every begun in by_start[..started] { begun.start < leaving.departure }
 
       present.push(visit)
       started += 1

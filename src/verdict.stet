@@ -55,15 +55,9 @@ fn conflicts_on(track: Track, stays: [Stay], working: Working) -> List<Conflict>
   claim is_right_on(track, result, stays, working)
 
   stretches = sweep.conflicts_on(track, stays, working)
-  prove every conflict in stretches { conflict.breach is not :blocked(_) } by {
-    prove rules.describes(conflict.breach, track, sweep.holding(stays, conflict.from), working)
-  }
 
   // Without permissive entry, a train in another's way has already been reported as an overlap.
-  if working is :exclusive or track.open_ends is none {
-    proof stretches_alone(stretches, track, stays, working)
-    return stretches
-  }
+  if working is :exclusive or track.open_ends is none { return stretches }
 
   blocked = blocking.conflicts_on(track, stays)
   merged = merge(stretches, blocked)

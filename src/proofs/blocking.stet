@@ -50,8 +50,6 @@ proof fn present_are_the_holders(
   require started == by_start.size or time <= by_start[started].start
   claim is_permutation(present, holding_before(visits, time))
 
-  prove present == holding_before(by_start[..started], time)
-  prove holding_before(by_start[started..], time).size == 0
   prove present == holding_before(by_start, time)
 }
 
@@ -93,7 +91,6 @@ proof fn nearest_come_first(in_the_way: [Visit], present: [Visit], leaving: Visi
   }
 
   if not are_told_apart(present) { return }
-  prove every visit in in_the_way { present.has(visit) and visit.blocks(leaving) }
   prove every other in in_the_way {
     place_among(present, other, leaving) == place_among(in_the_way, other, leaving)
   }
@@ -111,15 +108,7 @@ proof fn place_in_sorted(in_the_way: [Visit], leaving: Visit, k: Int) {
   require in_the_way.sorted((a, b) => b.is_nearer(leaving.leaves_by, a))
   claim in_the_way.get(place_among(in_the_way, in_the_way[k], leaving)) == in_the_way[k]
 
-  if k > 0 and in_the_way[k - 1] == in_the_way[k] {
-    place_in_sorted(in_the_way, leaving, k - 1)
-  } else {
-    prove every i, visit in in_the_way {
-      in_the_way[k].is_nearer(leaving.leaves_by, visit) == (i < k)
-    }
-
-    prove place_among(in_the_way, in_the_way[k], leaving) == k
-  }
+  if k > 0 and in_the_way[k - 1] == in_the_way[k] { place_in_sorted(in_the_way, leaving, k - 1) }
 }
 
 proof fn count_by_number(visits: [Visit], f: fn(Visit) -> Bool, g: fn(Int) -> Bool) {
@@ -139,8 +128,6 @@ proof fn count_holders(
   claim present.count(f) == range_list(0, visits.size).count(g)
 
   prove present.count(f) == holding_before(visits, time).count(f)
-
-  count_by_number(visits, visit => visit.start < time <= visit.departure and f(visit), g)
 }
 
 spec fn is_finding(found: Conflict?, track: Track, stays: [Stay], i: Int) -> Bool {
@@ -165,9 +152,6 @@ proof fn account_is_report(
   spec end = leaving.leaves_by
   prove every other in present { visits.get(other.number) == other }
   prove are_told_apart(present)
-  prove every other in visits {
-    present.has(other) == (other.start < leaving.departure <= other.departure)
-  }
 
   prove every j, other in visits {
     is_in_the_way(track, stays, j, i) == (present.has(other) and other.blocks(leaving))
@@ -211,13 +195,6 @@ proof fn ties_are_in_given_order(
   require by_departure.sorted((a, b) => a.departure < b.departure)
   require keeps_ties(by_departure, visits, (a, b) => a.departure < b.departure)
   claim are_in_turn(by_departure, track, stays)
-
-  prove every visit in by_departure { visit.stands_for(track, stays) }
-  prove every j, later in by_departure {
-    every i in 0..j { departs_first(stays, by_departure[i].number, later.number) }
-  } by {
-    tied_items_kept_order(by_departure, visits, i, j, (a, b) => a.departure < b.departure)
-  }
 }
 
 spec fn are_reported_so_far(
@@ -254,7 +231,6 @@ proof fn turn_is_count(
     j => is_blocked(track, stays, j) and departs_first(stays, j, i),
   )
 
-  prove every k, visit in by_departure { departs_first(stays, visit.number, i) == (k < at) }
   count_of_prefix(
     by_departure,
     at,
@@ -266,9 +242,6 @@ proof fn turn_is_count(
 proof fn count_of_prefix(visits: [Visit], at: Int, f: fn(Visit) -> Bool, g: fn(Visit) -> Bool) {
   require 0 <= at <= visits.size and every k, visit in visits { f(visit) == (k < at and g(visit)) }
   claim visits.count(f) == visits[..at].count(g)
-
-  prove visits[..at].count(f) == visits[..at].count(g)
-  prove visits[at..].count(f) == 0
 }
 
 proof fn one_more_is_reported(
@@ -310,6 +283,4 @@ proof fn all_are_reported(
     visit => is_blocked(track, stays, visit.number),
     i => is_blocked(track, stays, i),
   )
-
-  prove every i in 0..stays.size { by_departure.has(visits[i]) }
 }

@@ -33,14 +33,6 @@ spec fn are_the_stretches(
     and sweep.follow_each_other(conflicts)
 }
 
-proof fn stretches_alone(stretches: [Conflict], track: Track, stays: [Stay], working: Working) {
-  require are_the_stretches(stretches, track, stays, working)
-  require working is :exclusive or track.open_ends is none
-  claim is_right_on(track, stretches, stays, working)
-
-  prove blocked_on(stretches, track).size == 0
-}
-
 spec fn are_mergeable(stretches: [Conflict], blocked: [Conflict]) -> Bool {
   (every stretch in stretches {
     stretch.breach is not :blocked(_) and stretch.from < stretch.until
@@ -85,10 +77,7 @@ proof fn merged_is_right(
   require is_merge_of(merged, stretches, blocked)
   claim is_right_on(track, merged, stays, :permissive)
 
-  prove every conflict in merged { stretches.has(conflict) or blocked.has(conflict) }
-  prove every conflict in stretches { merged.has(conflict) }
   prove every conflict in merged { conflict.track == track.name }
-  prove blocked_on(merged, track) == blocked
 }
 
 proof fn one_more_track(
@@ -110,10 +99,4 @@ proof fn one_more_track(
   claim list_the_blocked(conflicts + found, tracks[..at + 1], stays, working)
 
   prove blocked_on(conflicts, tracks[at]).size == 0
-  prove blocked_on(conflicts + found, tracks[at]) == blocked_on(found, tracks[at])
-  prove every done in tracks[..at] {
-    blocked_on(conflicts + found, done) == blocked_on(conflicts, done)
-  } by {
-    prove blocked_on(found, done).size == 0
-  }
 }
