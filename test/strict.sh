@@ -44,6 +44,10 @@ fn main() {
     second = Occupation { ..train, train: "B", length, arrival: 30 }
     Console.print(report(tracks, [train, second]) catch error { "{error}" })
   }
+
+  dead_end = [Track { name: "1", usable_length: 300, gap: 5, cautious_entry: 9, open_ends: :west }]
+  last_out = Occupation { ..train, train: "B", arrival: 30, departure: 90, leaves_by: :west }
+  Console.print(report(dead_end, [train, last_out]) catch error { "{error}" })
 }
 END
 
@@ -57,6 +61,7 @@ out/main > printed
 diff - printed <<'END'
 track 1, A + B, from 30 s until 60 s: only one train may hold the track / clear
 occupations[1]: its length has to be more than 0
+track 1, A + B, from 30 s until 60 s: only one train may hold the track / track 1, A + B, from 60 s until 90 s: A can't leave by the west end, with B in its way
 END
 
 # What's proved again depends on what a program calls, so each check is also released by itself.
