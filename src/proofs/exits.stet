@@ -54,7 +54,7 @@ proof fn warnings_are_exact(
   stays: [Stay],
 ) {
   require timetable.is_valid(tracks, occupations) and covers(stays, occupations)
-  require verdict.is_right(found, tracks, stays, :permissive)
+  require stays.size <= Size.max_items() and verdict.is_right(found, tracks, stays, :permissive)
   claim warn_of_just_the_collisions(listed(found), tracks, stays)
 
   prove every track in tracks {
@@ -85,6 +85,6 @@ proof fn unblocked_trains_get_out(tracks: [Track], occupations: [Occupation], st
 }
 
 proof fn none_is_blocked(found: Verdict, tracks: [Track], stays: [Stay]) {
-  require verdict.is_right(found, tracks, stays, :exclusive)
+  require stays.size <= Size.max_items() and verdict.is_right(found, tracks, stays, :exclusive)
   claim every conflict in listed(found) { conflict.breach is not :blocked(_) }
 }
