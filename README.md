@@ -1,5 +1,5 @@
 # platforms
-A Stet package that checks that a timetable never puts two trains where both can't fit. Give it a station's tracks and their occupations, in centimetres and seconds. It returns every conflict, or else the adjusted occupations.
+A Stet package that checks that a timetable never puts two trains where both can't fit, or where one can't get out. Give it a station's tracks and their occupations, in centimetres and seconds. It returns every conflict, or else the adjusted occupations.
 
 ## Using it
 Add this folder to your program with `stet add DIR rail/platforms`.
@@ -26,19 +26,51 @@ That prints `track 1, RE4 + RB7, from 300 s until 900 s: only one train may hold
 | Call | Its rule |
 |-|-|
 | `check(tracks, occupations)` | A track holds one train at a time, and that train has to fit. |
-| `check_permissive(tracks, occupations)` | Trains may share a track if they fit, with the track's `gap` between each two neighbours. A train that arrives while another stands there holds the track from `cautious_entry` seconds before its arrival. |
+| `check_permissive(tracks, occupations)` | Trains may share a track if they fit, with the track's `gap` between each two neighbours. A train that arrives while another stands there holds the track from `cautious_entry` seconds before its arrival. On a track that says which ends are open, each train also has to be able to get out. |
 
 Both return a `Verdict`:
 - `:clear(stays)` has a `Stay` for each occupation, in the order given. That's the `occupation`, its adjusted `start`, and whether it `is_cautious`.
-- `:conflicts(conflicts)` has a `Conflict` for each stretch of time in which the same trains break a track's rule. That's the `track`, the `trains`, the times `from` and `until`, and the `breach`, which is `:overlap` or `:too_long(centimetres needed)`.
+- `:conflicts(conflicts)` has a `Conflict` for each stretch of time in which the same trains break a track's rule. That's the `track`, the `trains`, the times `from` and `until`, and the `breach`, which is `:overlap` or `:too_long(centimetres needed)`. It also has one for each train that can't get out, whose `breach` is `:blocked(end)`.
 
-A stay or a conflict includes its first second but not its end, so a train may arrive as another departs. NOTES.md has the other choices that were made, such as for trains that arrive together.
+A stay or a stretch includes its first second but not its end, so a train may arrive as another departs. NOTES.md has the other choices that were made, such as for trains that arrive together.
 
-A clear verdict is only about lengths and times. It doesn't say that a train can get out past the others on its track, or that it isn't on two tracks at once.
+A clear verdict doesn't say that a train isn't on two tracks at once. Nor does it say that a train can get out past the others, unless its track says which ends are open.
 
-Both fail with `InvalidInput`, which gives the position of the first bad record, for an unknown or repeated track, a length that isn't positive, a negative gap or cautious-entry time, a departure that isn't after its arrival, or an arrival so early that a cautious entry wouldn't fit in 64 bits.
+Both fail with `InvalidInput`, which gives the position of the first bad record, for an unknown or repeated track, a length that isn't positive, a negative gap or cautious-entry time, a departure that isn't after its arrival, an arrival so early that a cautious entry wouldn't fit in 64 bits, or an end that doesn't suit its track.
 
-A million occupations take about a second to check. Each conflict names all of its trains, so the report grows with the square of the number that are on one track at once: 5,000 of them take 1 GB. So does the time, even if they all fit: 20,000 take about a second.
+A million occupations take about a second to check, or two with ends. Each conflict names all of its trains, so the report grows with the square of the number that are on one track at once: 5,000 of them take 1 GB. So does the time, even if they all fit: 20,000 take about a second.
+
+## Dead ends and through tracks
+A track may give its `open_ends`, as `:west`, `:east` or `:both`. Trains never pass each other, so on this dead end, the one that comes in second and leaves last shuts the first one in.
+
+```stet
+import rail/platforms { Occupation, Track }
+
+fn main() {
+  tracks = [
+    Track { name: "1", usable_length: 30_000, gap: 500, cautious_entry: 90, open_ends: :west },
+  ]
+
+  occupations = [
+    Occupation { train: "RE4", track: "1", length: 8_000, arrival: 0, departure: 400 },
+    Occupation { train: "RB7", track: "1", length: 8_000, arrival: 100, departure: 900 },
+  ]
+
+  if platforms.check_permissive(tracks, occupations) is :conflicts(conflicts) {
+    for conflict in conflicts { Console.print("{conflict}") }
+  }
+}
+```
+
+That prints `track 1, RE4 + RB7, from 400 s until 900 s: RE4 can't leave by the west end, with RB7 in its way`. The conflict's `trains` are the blocked one and then those in its way, nearest first. It runs `from` that train's departure `until` the latest of theirs, which may be the same second. A train on its cautious approach can be in the way too, and NOTES.md has the whole rule.
+
+An occupation may name its ends, as in `enters_by: :west, leaves_by: :east`.
+
+| The track's `open_ends` | An occupation's ends | The fault otherwise |
+|-|-|-|
+| `:west` or `:east` | Each is that end, or is left out, which means the same. | `:closed_end` |
+| `:both` | It has to name both. | `:missing_end` |
+| Left out | It names neither, and the trains may leave in any order. | `:unexpected_end` |
 
 ## Forbidding permissive entry
 `check_permissive` is marked as an opt-out. With these lines in its package.stet, a program that uses it doesn't build. `nobody may use other opt-outs` forbids it too.
@@ -55,14 +87,17 @@ These hold for every input:
 - In a clear timetable, every train is on a known track, and the trains that hold a track at any instant fit its usable length, with their gaps. A train on its cautious approach counts.
 - If `check` finds a timetable clear, no two occupations of one track overlap, and each starts at its arrival.
 - If `check_permissive` does, each train that enters an occupied track starts exactly that track's cautious-entry time early, and every other train starts at its arrival.
+- In a clear timetable, no train on a track that says which ends are open has to go through another train or a closed end.
 - A clear verdict returns every occupation, unchanged and in order.
-- Any other verdict has at least one conflict, and every instant at which a track's rule is broken is inside a conflict on that track. Throughout each conflict, its trains are just those that hold the track, and they break the rule in the way that it says. So a safe timetable is always clear.
-- Conflicts come in the order of the tracks as given, and then of time, and no instant on a track is reported twice. Each runs from one start or departure on its track to the very next, so none is split in two.
-- A conflict lists its trains by their starts, and those that start together in the order given.
+- Any other verdict has at least one conflict, and every instant at which a track's rule on overlap or length is broken is inside a conflict about that, on that track. Throughout each such conflict, its trains are just those that hold the track, and they break the rule in the way that it says.
+- No instant on a track is in two conflicts about overlap or length. Each runs from one start or departure on its track to the very next, so none is split in two. It lists its trains by their starts, and those that start together in the order given.
+- `check_permissive` reports each blocked departure once, with its end, its times and just the trains in its way, nearest first. It reports no other as blocked, and `check` reports none.
+- Every conflict is of one of those kinds, so a safe timetable is always clear.
+- Conflicts come in the order of the tracks as given, and then of the times at which they begin. On a tie, one about length comes first, and then the blocked trains in the order given.
 - A check fails exactly when its input is invalid. The error names the first bad track, or if there's none, the first bad occupation, along with a fault that the record really has.
 - A check always ends, and never panics, given enough memory.
 
-The rules about fit, overlap and cautious entry are proved twice: against the definitions in src/, and against separate ones in proved.stet. So a slip in one set of definitions fails a proof. That goes for the stays that come back, and for which instants and trains are reported. What counts as invalid, what a conflict's `breach` says, and how conflicts are ordered and divided each have one definition, in src/, with tests beside it.
+The rules about fit, overlap, cautious entry and getting out are proved twice: against the definitions in src/, and against separate ones in proved.stet. So a slip in one set of definitions fails a proof. That goes for the stays that come back, for which instants and trains are reported about overlap or length, and for the seconds at which a track has a blocked train. What counts as invalid, what a conflict's `breach` says, the trains and `until` of a blocked train's conflict, and how conflicts are ordered and divided each have one definition, in src/, with tests beside it.
 
 The proofs stop at the values that the checks take and return. They read the spec as NOTES.md does, and assume the claims of Stet's standard library. They say nothing about time or memory.
 
@@ -73,6 +108,6 @@ The compiler also checks that the code that judges a track is only reached throu
 - The wording of the messages for errors and conflicts.
 - That a program's limits can forbid `check_permissive`, and that it can't get round them through the private code, a wrapper or another package.
 - That a program can call either check and still be released under `must not panic` and `must terminate`.
-- That a million occupations can be checked, on one track or on 100,000. The times and sizes above were measured by hand.
+- That a million occupations can be checked, on one track or on 100,000, with ends or without. The times and sizes above were measured by hand.
 
-Both checks are also compared with a model that looks at every second.
+Both checks are also compared with a model that looks at every second, and lines the trains up one by one.
