@@ -1,26 +1,34 @@
 # Notes
 
 ## Open questions
-1. **Should a fault about an end say whether it's the entry end or the leaving end?** Here it doesn't, since the owner asked for three faults. The entry end is tested first, but nobody can see that, because each kind of track allows just one of the three. The alternative is six faults, three for each end.
+1. **Should a train in portions enter cautiously when a different train is on the track?** Here it does, and all of its portions start early together. The ticket on portions says that such a train makes an ordinary entry, and gives no exception, but none of its cases has another train there. Taken to the letter, it would let a train run in behind a standing one with no caution, against SPEC.md and rule 3, so the rule was kept. The same goes for a different train that arrives in the same second. The alternative is to exempt trains in portions from that rule, in SPEC.md too.
 
 ## Rules that must always hold
 1. A timetable never passes if, at any instant, the trains on a track and the gaps between them need more than its usable length.
 2. Without permissive entry, a timetable never passes with two trains on one track at once.
-3. A train that enters an occupied track holds it from exactly the track's cautious-entry time before its arrival. Every other train holds it from its arrival.
+3. A train that enters an occupied track holds it from exactly the track's cautious-entry time before its arrival. Every other train holds it from its arrival. The portions of one train enter as one, so they don't make the track occupied for each other.
 4. A timetable that passes comes back whole: no occupation is lost, added, or changed apart from its start.
 5. Every conflict is reported once, and every reported conflict is real, with the right trains, track and times.
 6. Trains only share a track through the marked permissive check, and a build that forbids that check can't call it.
 7. A timetable never passes if, on a track that says which ends are open, a train would have to go through another train or a closed end.
 8. Every blocked departure is reported once by the permissive check, with just the trains that are in its way, and no other is reported as blocked.
+9. The portions of one train always have the same start.
+10. A timetable with no train in portions gets the answer that it would if no occupation named a train that it's a portion of. The names just come back with their occupations.
 
 ## Other rules
 ### Sharing a track
-- Two trains that arrive in the same second both enter cautiously. That can refuse a timetable that would pass if they were a second apart.
+- Two trains that arrive in the same second both enter cautiously, unless they're portions of one train. That can refuse a timetable that would pass if they were a second apart.
 - A track is occupied at an arrival if the timetable has another train standing on it then, so one train's cautious approach never makes another cautious. They still have to fit from the moment that both hold the track.
 - An entry is still marked as cautious on a track whose cautious-entry time is 0.
 - The gap is between neighbours, so three trains need two gaps. Each track has its own.
 - A train may arrive in the second that another departs, and that's neither an overlap nor a cautious entry.
-- A train's name is only a label. One that's on two tracks at once passes, and two occupations with the same name count as two trains.
+- A train's name is only a label. One that's on two tracks at once passes, and two occupations with the same `train` count as two trains.
+
+### Trains in portions
+- Two or more occupations are portions of one train if they give the same name as `portion_of`, and arrive on the same track, in the same second, by the same end. On a track that doesn't say which ends are open, the end doesn't matter. Any other occupation is a train by itself, even if it gives a name.
+- Those names are compared exactly, and only with each other, never with a `train`. None is invalid, and an empty one is a name like any other.
+- In the permissive check, a train in portions that has the track to itself as it arrives makes an ordinary entry: each portion starts at its arrival, and isn't marked as cautious.
+- In all else, each portion counts as a train. It needs its gap, enters in the order given, can block or be blocked, and is listed in a conflict under its own `train`. The normal check reports portions as an overlap.
 
 ### Ends and blocked trains
 - A track may say that its west end, its east end or both are open. On one that doesn't say, trains may leave in any order.
@@ -40,6 +48,6 @@
 ### Invalid input
 - Names are compared exactly, so "1a" and "1A" are different tracks.
 - Both checks accept the same input. So `check` also refuses an arrival too near the earliest 64-bit time for the track's cautious entry, though it never makes one.
-- There are three faults about an occupation's ends: naming a closed one, leaving one out on a track that's open at both, and naming one on a track that doesn't say which are open.
+- There are three faults about an occupation's ends: naming a closed one, leaving one out on a track that's open at both, and naming one on a track that doesn't say which are open. A fault doesn't say whether it's about the entry end or the leaving end.
 - Bad tracks are reported before bad occupations.
 - A record with several faults is refused for the first of them. For a track, the order is its length, gap, cautious-entry time and a repeated name. For an occupation, it's an unknown track, its length, its departure, too early an arrival, its entry end and its leaving end.
