@@ -51,8 +51,8 @@ pub fn check(tracks: [Track], occupations: [Occupation]) -> Verdict fails Invali
 
 // Checks a timetable in which trains may share a track, as long as they fit with the gaps between
 // them. A train that enters an occupied track holds it from the track's cautious-entry time before
-// its arrival, and its length counts from then. On a track that says which ends are open, each
-// train also has to be able to get out.
+// its arrival, and its length counts from then. The portions of one train enter as one. On a track
+// that says which ends are open, each train also has to be able to get out.
 pub restricted fn check_permissive(tracks: [Track], occupations: [Occupation]) -> Verdict
     fails InvalidInput uses nothing {
   weakens "A train may run into a platform track that another train occupies."

@@ -3,7 +3,7 @@
 part proofs/entry
 
 import ./rules { Stay }
-import ./timetable { Occupation, Seconds, Track }
+import ./timetable { End, Occupation, OpenEnds, Seconds, Track }
 
 // Every train holds its track from its arrival.
 pub fn as_planned(occupations: [Occupation]) -> List<Stay> {
@@ -18,7 +18,8 @@ pub fn as_planned(occupations: [Occupation]) -> List<Stay> {
 }
 
 // A train that enters an occupied track holds it from the track's cautious-entry time before its
-// arrival. Every other train holds its track from its arrival.
+// arrival. Every other train holds its track from its arrival. The portions of one train enter as
+// one, so only a different train makes them cautious.
 pub fn with_caution(tracks: [Track], occupations: [Occupation]) -> List<Stay> {
   proved require timetable.is_valid(tracks, occupations)
   claim result.size == occupations.size
@@ -32,8 +33,8 @@ pub fn with_caution(tracks: [Track], occupations: [Occupation]) -> List<Stay> {
 
     timeline = timelines.get(occupation.track) else panic("the track was validated")
 
-    // The count includes the train that's arriving.
-    is_cautious = timeline.standing_at(occupation.arrival) > 1
+    // The count includes each portion of the train that's arriving.
+    is_cautious = timeline.standing_at(occupation.arrival) > timeline.portions_in(occupation)
     proof more_than_one_means_another(occupations, i)
     start = occupation.arrival - if is_cautious { timeline.track.cautious_entry } else { 0 }
     stays.push(Stay { occupation, start, is_cautious })
@@ -42,8 +43,23 @@ pub fn with_caution(tracks: [Track], occupations: [Occupation]) -> List<Stay> {
   stays
 }
 
-// One track's arrivals and departures, each in order of time.
-type Timeline { track: Track, arrivals: List<Seconds>, departures: List<Seconds> }
+// What the portions of one train have in common, apart from their track.
+type Entrance { portion_of: Text, arrival: Seconds, end: End? }
+
+fn Entrance.of(occupation: Occupation, track: Track) -> Entrance? {
+  // Unless both ends are open, all trains enter by the same one, whether or not they name it.
+  end = if track.open_ends == OpenEnds.both { occupation.enters_by } else { none }
+  Entrance { portion_of: try occupation.portion_of, arrival: occupation.arrival, end }
+}
+
+// One track's arrivals and departures, each in order of time, and how many portions make each
+// entrance.
+type Timeline {
+  track: Track,
+  arrivals: List<Seconds>,
+  departures: List<Seconds>,
+  portions: Map<Entrance, Int>,
+}
 
 fn timelines_by_track(tracks: [Track], occupations: [Occupation]) -> Map<Text, Timeline> {
   proved require every occupation in occupations { occupation.arrival < occupation.departure }
@@ -84,7 +100,22 @@ fn Timeline.of(track: Track, occupations: [Occupation]) -> Timeline {
     arrived_less_departed(occupations, arrivals, departures, time)
   }
 
-  Timeline { track, arrivals, departures }
+  Timeline { track, arrivals, departures, portions: count_portions(track, occupations) }
+}
+
+fn count_portions(track: Track, occupations: [Occupation]) -> Map<Entrance, Int> {
+  var portions = Map<Entrance, Int>()
+  for occupation in occupations {
+    if Entrance.of(occupation, track) is some(entrance) { portions.increment(entrance) }
+  }
+
+  portions
+}
+
+// Counts the portions in this occupation's train. A train by itself is one.
+fn Timeline.portions_in(self, occupation: Occupation) -> Int {
+  entrance = Entrance.of(occupation, @track) else return 1
+  @portions.get(entrance) else panic("every entrance was counted")
 }
 
 // Counts the trains that have arrived by this time and haven't yet departed.

@@ -32,6 +32,9 @@ pub data Occupation {
   // On a track with one open end, an end that's left out means that end.
   enters_by: End? = none,
   leaves_by: End? = none,
+  // Occupations that give the same name here are portions of one train, if they also arrive on the
+  // same track, in the same second and by the same end.
+  portion_of: Text? = none,
 }
 
 // Input that can't be checked. The position is that of the record in its list, counted from 0.
