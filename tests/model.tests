@@ -16,11 +16,19 @@ const track_names: List<Text> = ["1a", "2", "1A"]
 const first_second = -20
 const last_second = 30
 
+fn model_is_one_train(tracks: [Track], a: Occupation, b: Occupation) -> Bool {
+  track = tracks.first_where(track => track.name == a.track) else panic("the track is known")
+  if a.portion_of is none or a.portion_of != b.portion_of { return false }
+  if a.track != b.track or a.arrival != b.arrival { return false }
+  track.open_ends is none or model_end(track, a.enters_by) == model_end(track, b.enters_by)
+}
+
 fn model_stays(tracks: [Track], occupations: [Occupation], is_permissive: Bool) -> List<Stay> {
   var stays = List<Stay>()
   for i, own in occupations {
     var is_cautious = false, start = own.arrival
     for j, other in occupations {
+      if model_is_one_train(tracks, own, other) { continue }
       is_in_the_way =
         j != i and other.track == own.track and other.arrival <= own.arrival < other.departure
       if is_permissive and is_in_the_way { is_cautious = true }
@@ -223,6 +231,65 @@ test "blocked trains agree with the model on every small timetable of three trai
       times = Occupation { train: "", track: "1", length: 1, arrival, departure }
       for enters_by in ends {
         for leaves_by in ends { choices.push(Occupation { ..times, enters_by, leaves_by }) }
+      }
+    }
+  }
+
+  for a in choices {
+    for b in choices {
+      for c in choices {
+        occupations = [
+          Occupation { ..a, train: "A" },
+          Occupation { ..b, train: "B" },
+          Occupation { ..c, train: "C" },
+        ]
+
+        expect platforms.check_permissive(tracks, occupations) == model(tracks, occupations, true)
+      }
+    }
+  }
+}
+
+const portion_names: List<Text?> = [none, "IC5", "ic5", ""]
+
+type NameNumber = Int where 0 <= it <= 3
+type Portion { journey: Journey, name: NameNumber }
+
+test "both checks agree with the model on trains in portions" (
+  layouts: [Layout; 3],
+  ends: [OpenEnds?; 3],
+  portions: List<Portion>,
+) {
+  tracks =
+    List.filled_by(3, i => Track { ..track_of(track_names[i], layouts[i]), open_ends: ends[i] })
+  occupations = List.filled_by(portions.size, i => {
+    Journey { row, enters_by, leaves_by } = portions[i].journey
+    Occupation {
+      // There are only four times of arrival, so that many trains share one.
+      ..occupation_of(i, Row { ..row, arrival: row.arrival % 4 * 4 }),
+      enters_by: valid_end(ends[row.track], enters_by),
+      leaves_by: valid_end(ends[row.track], leaves_by),
+      portion_of: portion_names[portions[i].name],
+    }
+  })
+
+  expect platforms.check(tracks, occupations) == model(tracks, occupations, false)
+  expect platforms.check_permissive(tracks, occupations) == model(tracks, occupations, true)
+}
+
+test "portions agree with the model on every small timetable of three trains" {
+  set_time_limit(120s)
+  open_ends: OpenEnds? = each(none, OpenEnds.west, OpenEnds.east, OpenEnds.both)
+  tracks = [Track { name: "1", usable_length: 5, gap: 1, cautious_entry: 2, open_ends }]
+  var entries: List<End?> = [valid_end(open_ends, none)]
+  entries.push_unique(valid_end(open_ends, End.east))
+  leaves_by = valid_end(open_ends, none)
+  var choices = List<Occupation>()
+  for (arrival, departure) in [(0, 1), (0, 2), (1, 2)] {
+    times = Occupation { train: "", track: "1", length: 1, arrival, departure, leaves_by }
+    for enters_by in entries {
+      for portion_of in portion_names {
+        choices.push(Occupation { ..times, enters_by, portion_of })
       }
     }
   }
