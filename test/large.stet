@@ -55,9 +55,47 @@ fn is_right_with_ends(track_count: Int, enters_by: End) -> Bool {
   }
 }
 
+// Each pair now arrives together, as the two portions of a train. Either every train has a name of
+// its own, or they all give the same one.
+fn is_right_with_portions(track_count: Int, name_count: Int) -> Bool {
+  var occupations = timetable(track_count)
+  for number, edit occupation in occupations {
+    occupation.portion_of = "IC{number / 2 % name_count}"
+    occupation.arrival -= 200 * (number % 2)
+  }
+
+  :clear(stays) =
+    platforms.check_permissive(station(track_count, :west), occupations) else return false
+
+  stays.size == train_count
+    and stays.all(stay => stay.start == stay.occupation.arrival and not stay.is_cautious)
+}
+
+// All of the occupations are portions of one train.
+fn is_right_with_one_train() -> Bool {
+  tracks = [Track { name: "1", usable_length: train_count, gap: 0, cautious_entry: 60 }]
+  portion = Occupation {
+    train: "T",
+    track: "1",
+    length: 1,
+    arrival: 0,
+    departure: 500,
+    portion_of: "IC5",
+  }
+
+  platforms.check_permissive(tracks, List.filled(train_count, portion)) is :clear(stays)
+    and stays.count(stay => stay.start == 0) == train_count
+}
+
 fn main() -> u8 {
+  if not is_right_with_one_train() {
+    Log.line("the verdict was wrong with one train")
+    return 1
+  }
+
   for track_count in [1, 100_000] {
     if not (is_right_with(track_count)
+        and [1, train_count].all(name_count => is_right_with_portions(track_count, name_count))
         and End.all.all(end => is_right_with_ends(track_count, end))) {
       Log.line("the verdict was wrong with {track_count} tracks")
       return 1
