@@ -40,7 +40,7 @@ pub fn stays_when_sharing(tracks: [Track], occupations: [Occupation]) -> List<St
 
   // No train runs in behind another without caution, and no other train is made to start early.
   claim if succeeds and result is some(stays) {
-    followers_are_cautious(tracks, stays) and only_followers_are_cautious(stays)
+    followers_are_cautious(tracks, stays) and only_followers_are_cautious(tracks, stays)
   }
 
   // The trains at a platform always fit, and still do with those on their approach to it.
@@ -94,7 +94,7 @@ pub fn conflicts_when_sharing(
 ) -> List<Conflict> {
   spec are_adjusted = are_the_occupations(stays, occupations)
     and followers_are_cautious(tracks, stays)
-    and only_followers_are_cautious(stays)
+    and only_followers_are_cautious(tracks, stays)
 
   claim if succeeds and are_adjusted {
     name_the_holders(result, tracks, stays) and every track in tracks {
@@ -177,7 +177,8 @@ spec fn followers_are_cautious(tracks: [Track], stays: [Stay]) -> Bool {
         if i != j
             and front.occupation.track == track.name
             and rear.occupation.track == track.name
-            and front.occupation.arrival <= rear.occupation.arrival < front.occupation.departure {
+            and front.occupation.arrival <= rear.occupation.arrival < front.occupation.departure
+            and not are_portions(track, front.occupation, rear.occupation) {
           rear.is_cautious and rear.occupation.arrival - rear.start == track.cautious_entry
         }
       }
@@ -185,14 +186,28 @@ spec fn followers_are_cautious(tracks: [Track], stays: [Stay]) -> Bool {
   }
 }
 
-spec fn only_followers_are_cautious(stays: [Stay]) -> Bool {
+spec fn only_followers_are_cautious(tracks: [Track], stays: [Stay]) -> Bool {
   every j, rear in stays {
     is_as_planned(rear) or any i, front in stays {
       i != j
         and front.occupation.track == rear.occupation.track
         and front.occupation.arrival <= rear.occupation.arrival < front.occupation.departure
+        and any track in tracks {
+          track.name == rear.occupation.track
+            and not are_portions(track, front.occupation, rear.occupation)
+        }
     }
   }
+}
+
+// Whether both are portions of one train that arrives on this track.
+spec fn are_portions(track: Track, a: Occupation, b: Occupation) -> Bool {
+  name = a.portion_of else return false
+  b.portion_of == name
+    and a.track == track.name
+    and b.track == track.name
+    and a.arrival == b.arrival
+    and way_through(track, a.enters_by) == way_through(track, b.enters_by)
 }
 
 spec fn is_in_conflict(conflicts: [Conflict], track: Track, time: Int) -> Bool {

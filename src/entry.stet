@@ -33,9 +33,12 @@ pub fn with_caution(tracks: [Track], occupations: [Occupation]) -> List<Stay> {
 
     timeline = timelines.get(occupation.track) else panic("the track was validated")
 
+    proof portions_are_found(timeline, occupations, i)
+    proof more_than_its_portions_means_another(timeline.track, occupations, i)
+
     // The count includes each portion of the train that's arriving.
     is_cautious = timeline.standing_at(occupation.arrival) > timeline.portions_in(occupation)
-    proof more_than_one_means_another(occupations, i)
+    prove is_cautious == enters_occupied(timeline.track, occupations, i)
     start = occupation.arrival - if is_cautious { timeline.track.cautious_entry } else { 0 }
     stays.push(Stay { occupation, start, is_cautious })
   }
@@ -104,8 +107,12 @@ fn Timeline.of(track: Track, occupations: [Occupation]) -> Timeline {
 }
 
 fn count_portions(track: Track, occupations: [Occupation]) -> Map<Entrance, Int> {
+  claim are_counted(result, track, occupations)
+
   var portions = Map<Entrance, Int>()
-  for occupation in occupations {
+  for at, occupation in occupations {
+    invariant are_counted(portions, track, occupations[..at])
+
     if Entrance.of(occupation, track) is some(entrance) { portions.increment(entrance) }
   }
 
@@ -114,6 +121,9 @@ fn count_portions(track: Track, occupations: [Occupation]) -> Map<Entrance, Int>
 
 // Counts the portions in this occupation's train. A train by itself is one.
 fn Timeline.portions_in(self, occupation: Occupation) -> Int {
+  proved require @count_for(occupation) > 0
+  claim result == @count_for(occupation)
+
   entrance = Entrance.of(occupation, @track) else return 1
   @portions.get(entrance) else panic("every entrance was counted")
 }
@@ -132,23 +142,31 @@ fn Timeline.standing_at(self, time: Seconds) -> Int {
   arrived - departed
 }
 
+// Whether two occupations of this track are portions of one train.
+pub spec fn are_one_train(track: Track, a: Occupation, b: Occupation) -> Bool {
+  a.portion_of is not none
+    and a.portion_of == b.portion_of
+    and a.arrival == b.arrival
+    and (track.open_ends != OpenEnds.both or a.enters_by == b.enters_by)
+}
+
 // Whether the timetable has another train standing on the track as occupation i arrives there.
-pub spec fn enters_occupied(occupations: [Occupation], i: Int) -> Bool {
+pub spec fn enters_occupied(track: Track, occupations: [Occupation], i: Int) -> Bool {
   0 <= i < occupations.size and any j, other in occupations {
     j != i
       and other.track == occupations[i].track
       and other.arrival <= occupations[i].arrival < other.departure
+      and not are_one_train(track, occupations[i], other)
   }
 }
 
 // Whether this is occupation i, with the start that the rule of cautious entry gives it.
 pub spec fn is_adjusted(stay: Stay, tracks: [Track], occupations: [Occupation], i: Int) -> Bool {
-  occupations.get(i) == stay.occupation
-    and stay.is_cautious == enters_occupied(occupations, i)
-    and every track in tracks {
-      if track.name == stay.occupation.track {
-        stay.start
+  occupations.get(i) == stay.occupation and every track in tracks {
+    if track.name == stay.occupation.track {
+      stay.is_cautious == enters_occupied(track, occupations, i)
+        and stay.start
           == stay.occupation.arrival - if stay.is_cautious { track.cautious_entry } else { 0 }
-      }
     }
+  }
 }

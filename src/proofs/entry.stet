@@ -1,4 +1,5 @@
-// Why two binary searches tell whether a train finds its track occupied.
+// Why two binary searches and a count of its portions tell whether a train finds its track
+// occupied.
 
 part of entry
 
@@ -16,10 +17,42 @@ spec fn up_to(times: [Int], limit: Int) -> Int { times.count(time => time <= lim
 // without making a user's build doubt that it returns.
 spec fn are_in_order(times: [Int]) -> Bool { times.sorted((a, b) => a < b) }
 
-spec fn Timeline.counts(self, occupations: [Occupation]) -> Bool {
-  are_in_order(@arrivals) and are_in_order(@departures) and every time: Seconds {
-    up_to(@arrivals, time) - up_to(@departures, time) == standing(occupations, time)
+spec fn Entrance.is_made_by(self, occupation: Occupation, track: Track) -> Bool {
+  occupation.portion_of == @portion_of
+    and occupation.arrival == @arrival
+    and if track.open_ends == OpenEnds.both { @end == occupation.enters_by } else { @end is none }
+}
+
+spec fn are_counted(portions: Map<Entrance, Int>, track: Track, occupations: [Occupation]) -> Bool {
+  every entrance: Entrance {
+    (portions.get(entrance) else 0)
+      == occupations.count(occupation => entrance.is_made_by(occupation, track))
   }
+}
+
+spec fn portions_with(track: Track, occupations: [Occupation], own: Occupation) -> Int {
+  if own.portion_of is none { return 1 }
+  occupations.count(other => are_one_train(track, own, other))
+}
+
+// This is `portions_in`, for a `proved require`, which mustn't call code.
+spec fn Timeline.count_for(self, occupation: Occupation) -> Int {
+  portion_of = occupation.portion_of else return 1
+  end = if @track.open_ends == OpenEnds.both { occupation.enters_by } else { none }
+  @portions.get(Entrance { portion_of, arrival: occupation.arrival, end }) else 0
+}
+
+spec fn meets(own: Occupation, other: Occupation) -> Bool {
+  other.track == own.track and other.arrival <= own.arrival < other.departure
+}
+
+spec fn Timeline.counts(self, occupations: [Occupation]) -> Bool {
+  are_counted(@portions, @track, occupations)
+    and are_in_order(@arrivals)
+    and are_in_order(@departures)
+    and every time: Seconds {
+      up_to(@arrivals, time) - up_to(@departures, time) == standing(occupations, time)
+    }
 }
 
 spec fn Timeline.is_for(self, name: Text, tracks: [Track], occupations: [Occupation]) -> Bool {
@@ -44,10 +77,46 @@ proof fn arrived_less_departed(
   claim up_to(arrivals, time) - up_to(departures, time) == standing(occupations, time)
 }
 
+proof fn portions_are_found(timeline: Timeline, occupations: [Occupation], i: Int) {
+  require 0 <= i < occupations.size
+
+  spec own = occupations[i]
+  spec group = on_track(occupations, own.track)
+
+  require are_counted(timeline.portions, timeline.track, group)
+
+  claim timeline.count_for(own) == portions_with(timeline.track, group, own) >= 1
+}
+
+proof fn more_than_its_portions_means_another(track: Track, occupations: [Occupation], i: Int) {
+  require 0 <= i < occupations.size
+  require every occupation in occupations { occupation.arrival < occupation.departure }
+
+  spec own = occupations[i]
+  spec group = on_track(occupations, own.track)
+  claim (standing(group, own.arrival) > portions_with(track, group, own))
+    == enters_occupied(track, occupations, i)
+
+  if own.portion_of is none {
+    more_than_one_means_another(occupations, i)
+  } else {
+    portions_and_others(track, occupations, own)
+  }
+}
+
 proof fn more_than_one_means_another(occupations: [Occupation], i: Int) {
   require 0 <= i < occupations.size and occupations[i].arrival < occupations[i].departure
 
   spec own = occupations[i]
   claim (standing(on_track(occupations, own.track), own.arrival) > 1)
-    == enters_occupied(occupations, i)
+    == any j, other in occupations { j != i and meets(own, other) }
+}
+
+proof fn portions_and_others(track: Track, occupations: [Occupation], own: Occupation) {
+  require every occupation in occupations { occupation.arrival < occupation.departure }
+
+  spec group = on_track(occupations, own.track)
+  claim standing(group, own.arrival)
+    == group.count(other => are_one_train(track, own, other))
+      + occupations.count(other => meets(own, other) and not are_one_train(track, own, other))
 }

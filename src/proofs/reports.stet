@@ -11,11 +11,11 @@ proof fn entry_laws_fix_the_stays(
   stays: [Stay],
   adjusted: [Stay],
 ) {
-  require are_on_known_tracks(tracks, occupations) and adjusted.size == occupations.size
+  require timetable.is_valid(tracks, occupations) and adjusted.size == occupations.size
   require every i, stay in adjusted { entry.is_adjusted(stay, tracks, occupations, i) }
   claim if are_the_occupations(stays, occupations)
       and followers_are_cautious(tracks, stays)
-      and only_followers_are_cautious(stays) {
+      and only_followers_are_cautious(tracks, stays) {
     stays == adjusted
   }
 }
