@@ -43,6 +43,17 @@ pub fn stays_when_sharing(tracks: [Track], occupations: [Occupation]) -> List<St
     followers_are_cautious(tracks, stays) and only_followers_are_cautious(tracks, stays)
   }
 
+  // Whatever names they give, no train runs in without caution behind one that arrived earlier.
+  claim if succeeds and result is some(stays) { latecomers_are_cautious(tracks, stays) }
+
+  // No train comes apart on its approach.
+  claim if succeeds and result is some(stays) { portions_start_together(tracks, stays) }
+
+  // If no train is in portions, the names that occupations give change no start.
+  claim if succeeds and result is some(stays) and has_no_portions(tracks, occupations) {
+    enter_separately(tracks, stays)
+  }
+
   // The trains at a platform always fit, and still do with those on their approach to it.
   claim if succeeds and result is some(stays) {
     trains_fit(tracks, occupations) and trains_fit_with_approaches(tracks, stays)
@@ -106,6 +117,14 @@ pub fn conflicts_when_sharing(
 
   // A train is reported as blocked at just those seconds in which one would run into another.
   claim if succeeds and are_adjusted { warn_of_just_the_collisions(result, tracks, stays) }
+
+  // The starts behind these conflicts keep the laws about portions too.
+  claim if succeeds and are_adjusted { portions_start_together(tracks, stays) }
+  claim if succeeds
+      and has_no_portions(tracks, occupations)
+      and are_the_occupations(stays, occupations) {
+    are_adjusted == enter_separately(tracks, stays)
+  }
 
   found = platforms.check_permissive(tracks, occupations)
   spec adjusted = entry.with_caution(tracks, occupations)
@@ -208,6 +227,61 @@ spec fn are_portions(track: Track, a: Occupation, b: Occupation) -> Bool {
     and b.track == track.name
     and a.arrival == b.arrival
     and way_through(track, a.enters_by) == way_through(track, b.enters_by)
+}
+
+spec fn latecomers_are_cautious(tracks: [Track], stays: [Stay]) -> Bool {
+  every track in tracks {
+    every front in stays {
+      every rear in stays {
+        if front.occupation.track == track.name
+            and rear.occupation.track == track.name
+            and front.occupation.arrival < rear.occupation.arrival < front.occupation.departure {
+          rear.is_cautious and rear.occupation.arrival - rear.start == track.cautious_entry
+        }
+      }
+    }
+  }
+}
+
+spec fn portions_start_together(tracks: [Track], stays: [Stay]) -> Bool {
+  every track in tracks {
+    every a in stays {
+      every b in stays {
+        if are_portions(track, a.occupation, b.occupation) {
+          a.start == b.start and a.is_cautious == b.is_cautious
+        }
+      }
+    }
+  }
+}
+
+spec fn has_no_portions(tracks: [Track], occupations: [Occupation]) -> Bool {
+  every track in tracks {
+    every i, a in occupations {
+      every j, b in occupations { i == j or not are_portions(track, a, b) }
+    }
+  }
+}
+
+// The rule of cautious entry, if every occupation is taken for a train by itself.
+spec fn enter_separately(tracks: [Track], stays: [Stay]) -> Bool {
+  every track in tracks {
+    every j, rear in stays {
+      if rear.occupation.track == track.name {
+        rear.is_cautious == finds_any_other(stays, j, rear.occupation)
+          and rear.occupation.arrival - rear.start
+            == if rear.is_cautious { track.cautious_entry } else { 0 }
+      }
+    }
+  }
+}
+
+spec fn finds_any_other(stays: [Stay], j: Int, rear: Occupation) -> Bool {
+  any i, front in stays {
+    i != j
+      and front.occupation.track == rear.track
+      and front.occupation.arrival <= rear.arrival < front.occupation.departure
+  }
 }
 
 spec fn is_in_conflict(conflicts: [Conflict], track: Track, time: Int) -> Bool {

@@ -255,14 +255,8 @@ const portion_names: List<Text?> = [none, "IC5", "ic5", ""]
 type NameNumber = Int where 0 <= it <= 3
 type Portion { journey: Journey, name: NameNumber }
 
-test "both checks agree with the model on trains in portions" (
-  layouts: [Layout; 3],
-  ends: [OpenEnds?; 3],
-  portions: List<Portion>,
-) {
-  tracks =
-    List.filled_by(3, i => Track { ..track_of(track_names[i], layouts[i]), open_ends: ends[i] })
-  occupations = List.filled_by(portions.size, i => {
+fn timetable_of(portions: [Portion], ends: [OpenEnds?; 3]) -> List<Occupation> {
+  List.filled_by(portions.size, i => {
     Journey { row, enters_by, leaves_by } = portions[i].journey
     Occupation {
       // There are only four times of arrival, so that many trains share one.
@@ -272,9 +266,46 @@ test "both checks agree with the model on trains in portions" (
       portion_of: portion_names[portions[i].name],
     }
   })
+}
 
+test "both checks agree with the model on trains in portions" (
+  layouts: [Layout; 3],
+  ends: [OpenEnds?; 3],
+  portions: List<Portion>,
+) {
+  tracks =
+    List.filled_by(3, i => Track { ..track_of(track_names[i], layouts[i]), open_ends: ends[i] })
+  occupations = timetable_of(portions, ends)
   expect platforms.check(tracks, occupations) == model(tracks, occupations, false)
   expect platforms.check_permissive(tracks, occupations) == model(tracks, occupations, true)
+}
+
+fn without_names(verdict: Verdict) -> Verdict {
+  :clear(stays) = verdict else return verdict
+  :clear(stays.map(stay => Stay {
+    ..stay,
+    occupation: Occupation { ..stay.occupation, portion_of: none },
+  }))
+}
+
+test "names change nothing in a timetable with no train in portions" (
+  layouts: [Layout; 3],
+  ends: [OpenEnds?; 3],
+  portions: List<Portion>,
+) {
+  tracks =
+    List.filled_by(3, i => Track { ..track_of(track_names[i], layouts[i]), open_ends: ends[i] })
+  var named = List<Occupation>()
+  for occupation in timetable_of(portions, ends) {
+    if not named.any(other => model_is_one_train(tracks, occupation, other)) {
+      named.push(occupation)
+    }
+  }
+
+  unnamed = named.map(occupation => Occupation { ..occupation, portion_of: none })
+  expect without_names(platforms.check(tracks, named)) == platforms.check(tracks, unnamed)
+  expect without_names(platforms.check_permissive(tracks, named))
+    == platforms.check_permissive(tracks, unnamed)
 }
 
 test "portions agree with the model on every small timetable of three trains" {
