@@ -48,6 +48,11 @@ fn main() {
   dead_end = [Track { name: "1", usable_length: 300, gap: 5, cautious_entry: 9, open_ends: :west }]
   last_out = Occupation { ..train, train: "B", arrival: 30, departure: 90, leaves_by: :west }
   Console.print(report(dead_end, [train, last_out]) catch error { "{error}" })
+
+  long = Occupation { ..train, train: "P", length: 250, arrival: -60, departure: -1 }
+  front = Occupation { ..train, portion_of: "IC5" }
+  rear = Occupation { ..front, train: "B", departure: 90 }
+  Console.print(report(tracks, [long, front, rear]) catch error { "{error}" })
 }
 END
 
@@ -62,6 +67,7 @@ diff - printed <<'END'
 track 1, A + B, from 30 s until 60 s: only one train may hold the track / clear
 occupations[1]: its length has to be more than 0
 track 1, A + B, from 30 s until 60 s: only one train may hold the track / track 1, A + B, from 60 s until 90 s: A can't leave by the west end, with B in its way
+track 1, A + B, from 0 s until 60 s: only one train may hold the track / clear
 END
 
 # What's proved again depends on what a program calls, so each check is also released by itself.
