@@ -26,7 +26,7 @@ That prints `track 1, RE4 + RB7, from 300 s until 900 s: only one train may hold
 | Call | Its rule |
 |-|-|
 | `check(tracks, occupations)` | A track holds one train at a time, and that train has to fit. |
-| `check_permissive(tracks, occupations)` | Trains may share a track if they fit, with the track's `gap` between each two neighbours. A train that arrives while another stands there holds the track from `cautious_entry` seconds before its arrival. On a track that says which ends are open, each train also has to be able to get out. |
+| `check_permissive(tracks, occupations)` | Trains may share a track if they fit, with the track's `gap` between each two neighbours. A train that arrives while another stands there holds the track from `cautious_entry` seconds before its arrival. The portions of one train enter as one. On a track that says which ends are open, each train also has to be able to get out. |
 
 Both return a `Verdict`:
 - `:clear(stays)` has a `Stay` for each occupation, in the order given. That's the `occupation`, its adjusted `start`, and whether it `is_cautious`.
@@ -38,7 +38,7 @@ A clear verdict doesn't say that a train isn't on two tracks at once. Nor does i
 
 Both fail with `InvalidInput`, which gives the position of the first bad record, for an unknown or repeated track, a length that isn't positive, a negative gap or cautious-entry time, a departure that isn't after its arrival, an arrival so early that a cautious entry wouldn't fit in 64 bits, or an end that doesn't suit its track.
 
-A million occupations take about a second to check, or two with ends. Each conflict names all of its trains, so the report grows with the square of the number that are on one track at once: 5,000 of them take 1 GB. So does the time, even if they all fit: 20,000 take about a second.
+A million occupations take about a second to check, or two with ends or in portions. Each conflict names all of its trains, so the report grows with the square of the number that are on one track at once: 5,000 of them take 1 GB. So does the time, even if they all fit: 20,000 take about a second.
 
 ## Dead ends and through tracks
 A track may give its `open_ends`, as `:west`, `:east` or `:both`. Trains never pass each other, so on this dead end, the one that comes in second and leaves last shuts the first one in.
@@ -72,6 +72,38 @@ An occupation may name its ends, as in `enters_by: :west, leaves_by: :east`.
 | `:both` | It has to name both. | `:missing_end` |
 | Left out | It names neither, and the trains may leave in any order. | `:unexpected_end` |
 
+## Trains that divide
+A train may arrive as one and divide at the platform. Give each portion its own occupation, and the whole train's name as `portion_of`.
+
+```stet
+import rail/platforms { Occupation, Track }
+
+fn main() {
+  tracks = [Track { name: "1", usable_length: 30_000, gap: 500, cautious_entry: 90 }]
+  long = Occupation { train: "RE4", track: "1", length: 25_000, arrival: 0, departure: 540 }
+  front = Occupation {
+    train: "IC5a",
+    track: "1",
+    length: 12_000,
+    arrival: 600,
+    departure: 900,
+    portion_of: "IC5",
+  }
+
+  rear = Occupation { ..front, train: "IC5b", departure: 1_000 }
+  if platforms.check_permissive(tracks, [long, front, rear]) is :clear(stays) {
+    for stay in stays { Console.print("{stay.occupation.train}: {stay.start}") }
+  }
+}
+```
+
+That prints `RE4: 0`, `IC5a: 600` and `IC5b: 600`. Without `portion_of`, they'd be two trains that arrive together, so both would start at 510 and be in conflict with RE4.
+
+- Two or more occupations are portions of one train if they give exactly the same name, and arrive on the same track, in the same second and by the same end. Any other is a train by itself, even if it gives a name. A name is never invalid.
+- A train in portions makes an ordinary entry, unless a different train is standing on the track or arrives in the same second. Then it enters cautiously like any other, and all of its portions start early together.
+- In all else, each portion counts as a train. It needs its gap, can block or be blocked, and is listed in a conflict under its own `train`. Portions enter in the order given, so on a dead end, give the one that leaves last first.
+- `check` reports portions as an overlap.
+
 ## Forbidding permissive entry
 `check_permissive` is marked as an opt-out. With these lines in its package.stet, a program that uses it doesn't build. `nobody may use other opt-outs` forbids it too.
 
@@ -86,7 +118,9 @@ The ban covers the program's other packages too. Without it, a package that call
 These hold for every input:
 - In a clear timetable, every train is on a known track, and the trains that hold a track at any instant fit its usable length, with their gaps. A train on its cautious approach counts.
 - If `check` finds a timetable clear, no two occupations of one track overlap, and each starts at its arrival.
-- If `check_permissive` does, each train that enters an occupied track starts exactly that track's cautious-entry time early, and every other train starts at its arrival.
+- If `check_permissive` does, each train that enters an occupied track starts exactly that track's cautious-entry time early, and every other train starts at its arrival. The portions of one train don't make the track occupied for each other, but any other train does.
+- The portions of one train always have the same start.
+- If no train is in portions, the names in `portion_of` change no start. Conflicts follow from the starts by the rules below, which don't look at those names.
 - In a clear timetable, no train on a track that says which ends are open has to go through another train or a closed end.
 - A clear verdict returns every occupation, unchanged and in order.
 - Any other verdict has at least one conflict, and every instant at which a track's rule on overlap or length is broken is inside a conflict about that, on that track. Throughout each such conflict, its trains are just those that hold the track, and they break the rule in the way that it says.
@@ -97,7 +131,7 @@ These hold for every input:
 - A check fails exactly when its input is invalid. The error names the first bad track, or if there's none, the first bad occupation, along with a fault that the record really has.
 - A check always ends, and never panics, given enough memory.
 
-The rules about fit, overlap, cautious entry and getting out are proved twice: against the definitions in src/, and against separate ones in proved.stet. So a slip in one set of definitions fails a proof. That goes for the stays that come back, for which instants and trains are reported about overlap or length, and for the seconds at which a track has a blocked train. What counts as invalid, what a conflict's `breach` says, the trains and `until` of a blocked train's conflict, and how conflicts are ordered and divided each have one definition, in src/, with tests beside it.
+The rules about fit, overlap, cautious entry, portions and getting out are proved twice: against the definitions in src/, and against separate ones in proved.stet. So a slip in one set of definitions fails a proof. That goes for the stays that come back, for which instants and trains are reported about overlap or length, and for the seconds at which a track has a blocked train. What counts as invalid, what a conflict's `breach` says, the trains and `until` of a blocked train's conflict, and how conflicts are ordered and divided each have one definition, in src/, with tests beside it.
 
 The proofs stop at the values that the checks take and return. They read the spec as NOTES.md does, and assume the claims of Stet's standard library. They say nothing about time or memory.
 
@@ -105,9 +139,10 @@ The compiler also checks that the code that judges a track is only reached throu
 
 ## What's only tested
 - Which fault an `InvalidInput` names, if its record has several.
+- That a timetable with no train in portions gets the very same verdict with the names in `portion_of` as without them. The proofs cover each by itself, and don't compare the two.
 - The wording of the messages for errors and conflicts.
 - That a program's limits can forbid `check_permissive`, and that it can't get round them through the private code, a wrapper or another package.
 - That a program can call either check and still be released under `must not panic` and `must terminate`.
-- That a million occupations can be checked, on one track or on 100,000, with ends or without. The times and sizes above were measured by hand.
+- That a million occupations can be checked, on one track or on 100,000, with ends or without, and in portions. The times and sizes above were measured by hand.
 
 Both checks are also compared with a model that looks at every second, and lines the trains up one by one.
