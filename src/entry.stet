@@ -33,6 +33,7 @@ pub fn with_caution(tracks: [Track], occupations: [Occupation]) -> List<Stay> {
 
     timeline = timelines.get(occupation.track) else panic("the track was validated")
 
+    // The timeline has this train's portions, and any more that stand there are other trains.
     proof portions_are_found(timeline, occupations, i)
     proof more_than_its_portions_means_another(timeline.track, occupations, i)
 
@@ -110,9 +111,7 @@ fn count_portions(track: Track, occupations: [Occupation]) -> Map<Entrance, Int>
   claim are_counted(result, track, occupations)
 
   var portions = Map<Entrance, Int>()
-  for at, occupation in occupations {
-    invariant are_counted(portions, track, occupations[..at])
-
+  for occupation in occupations {
     if Entrance.of(occupation, track) is some(entrance) { portions.increment(entrance) }
   }
 

@@ -97,6 +97,8 @@ proof fn more_than_its_portions_means_another(track: Track, occupations: [Occupa
   claim (standing(group, own.arrival) > portions_with(track, group, own))
     == enters_occupied(track, occupations, i)
 
+  // Those standing are the train's own portions and the other trains. Without these steps, the
+  // proof takes a long search, which a user's build would have to repeat.
   if own.portion_of is none {
     more_than_one_means_another(occupations, i)
   } else {
