@@ -118,20 +118,21 @@ The ban covers the program's other packages too. Without it, a package that call
 These hold for every input:
 - In a clear timetable, every train is on a known track, and the trains that hold a track at any instant fit its usable length, with their gaps. A train on its cautious approach counts.
 - If `check` finds a timetable clear, no two occupations of one track overlap, and each starts at its arrival.
-- If `check_permissive` does, each train that enters an occupied track starts exactly that track's cautious-entry time early, and every other train starts at its arrival. The portions of one train don't make the track occupied for each other, but any other train does.
+- If `check_permissive` finds it clear, each train that enters an occupied track starts exactly that track's cautious-entry time early, and every other train starts at its arrival. A track is occupied if a different train is standing on it, or arrives in the same second. A train that's still on its approach doesn't count here, and nor does another portion of the same train.
 - The portions of one train always have the same start.
-- If no train is in portions, the names in `portion_of` change no start. Conflicts follow from the starts by the rules below, which don't look at those names.
-- In a clear timetable, no train on a track that says which ends are open has to go through another train or a closed end.
+- If no train is in portions, the names in `portion_of` change no start.
+- In a clear timetable, no train on a track that says which ends are open has to go through another train or a closed end. Trains that arrive in the same second are assumed to enter in the order given, even if that puts a different train between two portions of one.
 - A clear verdict returns every occupation, unchanged and in order.
-- Any other verdict has at least one conflict, and every instant at which a track's rule on overlap or length is broken is inside a conflict about that, on that track. Throughout each such conflict, its trains are just those that hold the track, and they break the rule in the way that it says.
-- No instant on a track is in two conflicts about overlap or length. Each runs from one start or departure on its track to the very next, so none is split in two. It lists its trains by their starts, and those that start together in the order given.
+- Any other verdict has at least one conflict.
+- Every instant at which a track's rule on overlap or length is broken is in exactly one conflict about that. Throughout the conflict, its trains are just those that hold the track, and they break the rule in the way that it says.
+- Such a conflict runs from one start or departure on its track to the very next. It lists its trains by their starts, and those that start together in the order given.
 - `check_permissive` reports each blocked departure once, with its end, its times and just the trains in its way, nearest first. It reports no other as blocked, and `check` reports none.
-- Every conflict is of one of those kinds, so a safe timetable is always clear.
+- There's no other kind of conflict, so a valid timetable that keeps these rules is always clear.
 - Conflicts come in the order of the tracks as given, and then of the times at which they begin. On a tie, one about length comes first, and then the blocked trains in the order given.
 - A check fails exactly when its input is invalid. The error names the first bad track, or if there's none, the first bad occupation, along with a fault that the record really has.
 - A check always ends, and never panics, given enough memory.
 
-The rules about fit, overlap, cautious entry, portions and getting out are proved twice: against the definitions in src/, and against separate ones in proved.stet. So a slip in one set of definitions fails a proof. That goes for the stays that come back, for which instants and trains are reported about overlap or length, and for the seconds at which a track has a blocked train. What counts as invalid, what a conflict's `breach` says, the trains and `until` of a blocked train's conflict, and how conflicts are ordered and divided each have one definition, in src/, with tests beside it.
+A proof is only as good as its statement of the rule. So the rules about fit, overlap, cautious entry, portions and getting out are stated twice, in src/ and in proved.stet, and both statements are proved. These details are stated just once, and are proved and tested: what counts as invalid, what a conflict's `breach` says, the `trains` and `until` of a blocked train's conflict, and how conflicts are ordered and divided.
 
 The proofs stop at the values that the checks take and return. They read the spec as NOTES.md does, and assume the claims of Stet's standard library. They say nothing about time or memory.
 
