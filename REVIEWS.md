@@ -1,5 +1,33 @@
 # Reviews
 
+## 2027-01-07, a second review after trains in portions
+**One bug was found, in the ban on permissive entry.** No verdict was wrong.
+
+### Bug: the ban misses a copy of this package that has another name
+Whoever adds this package chooses its name, so a supplier and a safety office may differ.
+1. A supplier's package, planner, adds this one by `stet add DIR acme/platforms`. Its `pub fn passes()` returns whether `check_permissive` clears two trains that stand on one track at once.
+2. An office's program runs `stet add DIR rail/platforms`, as README.md says, and then adds planner as `acme/planner`, which brings `acme/platforms` with it. Both copies have the same hash.
+3. The office gives planner the grant that `stet add` prints, `may use acme/platforms/platforms.check_permissive`. Its `main` calls `platforms.check` and prints `planner.passes()`.
+4. It adds README.md's ban, `nobody may use rail/platforms.check_permissive`, under `limits`.
+
+**The right answer** is that the program doesn't build. README.md says that "the ban covers the program's other packages too", and that the grant is what's needed without a ban. Rule 6 in NOTES.md says that a build that forbids the check can't call it.
+
+**What happened:** `stet release` passed, and the program printed `true`, so two trains shared a track under the ban. The release did list the opt-out under "Risks".
+
+It takes the grant, so it hurts an office that relies on its ban to overrule one. The same program is refused without the grant, under `nobody may use other opt-outs`, or if the ban names `acme/platforms` too.
+
+### What was tried
+All of it ran in separate projects that added the package, and kept to what the review below left out.
+- The ban held against an older copy that came by `--with-its`, in trusted and restricted folders, and in libraries built for C, Python, JavaScript and Wasm.
+- 40,000 random timetables were mirrored west to east, moved in time to the 32-, 53- and 64-bit limits, split by track, reordered and stripped of `portion_of`. The answers changed only as they should. Each clear one stayed clear with a train taken out, and could be run on a row of trains that only come and go at its ends.
+- JavaScript and Wasm builds gave the native answer in each of 40,000 calls. A million portions took them 8 s and 2 s, counting JSON in and out.
+- A million occupations took at most 2.4 s a check with arrivals that are multiples of large powers of two, 400-byte names, a million tracks, a train that never leaves, or two million conflicts.
+- `stet publish` passes, and the demo can be released against what it writes. `stet prove deps` passes in a user's project.
+
+### For the owner to decide
+1. **Two trains can meet head-on at one end, in the second that one leaves and the other arrives.** The track is 30,000 cm long and open at both ends, with a gap of 500 cm and a cautious entry of 90 s, and both trains are 8,000 cm long. A 0–600 enters west and leaves east, and B 600–900 enters east and leaves west. The permissive check finds that clear, and B isn't cautious. If A departs at 601, it's blocked until 900. This follows NOTES.md, but two trains that depart towards each other in one second do block. Should a departure and an arrival by the same end need time between them?
+2. **A tool has to copy the package's types to pass them on.** A record that holds a `Verdict` can't say `is Json`, because of `Conflict`, and a function that takes a `Track` can't be exported to Python. Both are refused at build time, and SPEC.md asks for neither.
+
 ## 2027-01-07, after trains in portions
 **No bug was found.**
 
