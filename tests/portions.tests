@@ -21,6 +21,10 @@ fn unnamed(occupations: [Occupation]) -> List<Occupation> {
   occupations.map(occupation => Occupation { ..occupation, portion_of: none })
 }
 
+fn named(name: Str, occupations: [Occupation]) -> List<Occupation> {
+  occupations.map(occupation => Occupation { ..occupation, portion_of: name })
+}
+
 fn through(occupation: Occupation, enters_by: End, leaves_by: End) -> Occupation {
   Occupation { ..occupation, enters_by, leaves_by }
 }
@@ -92,8 +96,17 @@ test "portions may leave by different ends" {
   expect starts([through(a, :west, :east), through(b, :west, :west)], :both) == [600, 600]
 }
 
-test "an empty name is a name, and a train's own name doesn't make it a portion" {
-  expect starts([a, b].map(portion => Occupation { ..portion, portion_of: "" })) == [600, 600]
+test "trains that give an empty name are separate, so their approach needs room" {
+  expect permissive([call("P", 25_000, 0, 540)] + named("", [a, b]))
+    == one_conflict(:too_long(50_000), ["P", "A", "B"], 510, 540)
+}
+
+test "an empty name is no name, but one space is a name" {
+  expect starts(named("", [a, b])) == [510, 510]
+  expect starts(named(" ", [a, b])) == [600, 600]
+}
+
+test "a train's own name doesn't make it a portion" {
   expect starts([call("IC5", 12_000, 600, 900), b]) == [510, 510]
 }
 
