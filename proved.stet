@@ -46,6 +46,9 @@ pub fn stays_when_sharing(tracks: [Track], occupations: [Occupation]) -> List<St
   // Whatever names they give, no train runs in without caution behind one that arrived earlier.
   claim if succeeds and result is some(stays) { latecomers_are_cautious(tracks, stays) }
 
+  // An occupation whose name is empty or left out always enters as a train by itself.
+  claim if succeeds and result is some(stays) { nameless_enter_separately(tracks, stays) }
+
   // No train comes apart on its approach.
   claim if succeeds and result is some(stays) { portions_start_together(tracks, stays) }
 
@@ -222,7 +225,8 @@ spec fn only_followers_are_cautious(tracks: [Track], stays: [Stay]) -> Bool {
 // Whether both are portions of one train that arrives on this track.
 spec fn are_portions(track: Track, a: Occupation, b: Occupation) -> Bool {
   name = a.portion_of else return false
-  b.portion_of == name
+  name != ""
+    and b.portion_of == name
     and a.track == track.name
     and b.track == track.name
     and a.arrival == b.arrival
@@ -266,14 +270,23 @@ spec fn has_no_portions(tracks: [Track], occupations: [Occupation]) -> Bool {
 // The rule of cautious entry, if every occupation is taken for a train by itself.
 spec fn enter_separately(tracks: [Track], stays: [Stay]) -> Bool {
   every track in tracks {
+    every j, rear in stays { enters_by_itself(track, stays, j, rear) }
+  }
+}
+
+spec fn nameless_enter_separately(tracks: [Track], stays: [Stay]) -> Bool {
+  every track in tracks {
     every j, rear in stays {
-      if rear.occupation.track == track.name {
-        rear.is_cautious == finds_any_other(stays, j, rear.occupation)
-          and rear.occupation.arrival - rear.start
-            == if rear.is_cautious { track.cautious_entry } else { 0 }
-      }
+      if (rear.occupation.portion_of else "") == "" { enters_by_itself(track, stays, j, rear) }
     }
   }
+}
+
+spec fn enters_by_itself(track: Track, stays: [Stay], j: Int, rear: Stay) -> Bool {
+  if rear.occupation.track != track.name { return true }
+  rear.is_cautious == finds_any_other(stays, j, rear.occupation)
+    and rear.occupation.arrival - rear.start
+      == if rear.is_cautious { track.cautious_entry } else { 0 }
 }
 
 spec fn finds_any_other(stays: [Stay], j: Int, rear: Occupation) -> Bool {

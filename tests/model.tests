@@ -18,7 +18,7 @@ const last_second = 30
 
 fn model_is_one_train(tracks: [Track], a: Occupation, b: Occupation) -> Bool {
   track = tracks.first_where(track => track.name == a.track) else panic("the track is known")
-  if a.portion_of is none or a.portion_of != b.portion_of { return false }
+  if a.portion_of is none or a.portion_of == "" or a.portion_of != b.portion_of { return false }
   if a.track != b.track or a.arrival != b.arrival { return false }
   track.open_ends is none or model_end(track, a.enters_by) == model_end(track, b.enters_by)
 }
@@ -250,9 +250,9 @@ test "blocked trains agree with the model on every small timetable of three trai
   }
 }
 
-const portion_names: List<Text?> = [none, "IC5", "ic5", ""]
+const portion_names: List<Text?> = [none, "IC5", "ic5", "", " "]
 
-type NameNumber = Int where 0 <= it <= 3
+type NameNumber = Int where 0 <= it <= 4
 type Portion { journey: Journey, name: NameNumber }
 
 fn timetable_of(portions: [Portion], ends: [OpenEnds?; 3]) -> List<Occupation> {
@@ -306,6 +306,25 @@ test "names change nothing in a timetable with no train in portions" (
   expect without_names(platforms.check(tracks, named)) == platforms.check(tracks, unnamed)
   expect without_names(platforms.check_permissive(tracks, named))
     == platforms.check_permissive(tracks, unnamed)
+}
+
+test "an empty name gives the same starts and conflicts as no name" (
+  layouts: [Layout; 3],
+  ends: [OpenEnds?; 3],
+  portions: List<Portion>,
+) {
+  tracks =
+    List.filled_by(3, i => Track { ..track_of(track_names[i], layouts[i]), open_ends: ends[i] })
+  var empty = timetable_of(portions, ends), left_out = copy empty
+  for edit occupation in empty { occupation.portion_of = occupation.portion_of else "" }
+  for edit occupation in left_out {
+    if occupation.portion_of == "" { occupation.portion_of = none }
+  }
+
+  expect without_names(platforms.check(tracks, empty))
+    == without_names(platforms.check(tracks, left_out))
+  expect without_names(platforms.check_permissive(tracks, empty))
+    == without_names(platforms.check_permissive(tracks, left_out))
 }
 
 test "portions agree with the model on every small timetable of three trains" {
