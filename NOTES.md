@@ -14,6 +14,7 @@
 8. Every blocked departure is reported once by the permissive check, with just the trains that are in its way, and no other is reported as blocked.
 9. The portions of one train always have the same start.
 10. A timetable with no train in portions gets the answer that it would if no occupation named a train that it's a portion of. The names just come back with their occupations.
+11. An empty `portion_of` gives the same starts and conflicts as none.
 
 ## Other rules
 ### Sharing a track
@@ -26,7 +27,7 @@
 
 ### Trains in portions
 - Two or more occupations are portions of one train if they give the same name as `portion_of`, and arrive on the same track, in the same second, by the same end. On a track that doesn't say which ends are open, the end doesn't matter. Any other occupation is a train by itself, even if it gives a name.
-- Those names are compared exactly, and only with each other, never with a `train`. None is invalid, and an empty one is a name like any other.
+- Those names are compared exactly, and only with each other, never with a `train`. None is invalid. An empty one means no name, and comes back as given. Any other is a name, even one space.
 - In the permissive check, a train in portions that has the track to itself as it arrives makes an ordinary entry: each portion starts at its arrival, and isn't marked as cautious.
 - In all else, each portion counts as a train. It needs its gap, enters in the order given, can block or be blocked, and is listed in a conflict under its own `train`. The normal check reports portions as an overlap.
 

@@ -99,7 +99,8 @@ fn main() {
 
 That prints `RE4: 0`, `IC5a: 600` and `IC5b: 600`. Without `portion_of`, they'd be two trains that arrive together, so both would start at 510 and be in conflict with RE4.
 
-- Two or more occupations are portions of one train if they give exactly the same name, and arrive on the same track, in the same second and by the same end. Any other is a train by itself, even if it gives a name. A name is never invalid.
+- Two or more occupations are portions of one train if they give exactly the same name, and arrive on the same track, in the same second and by the same end. Any other is a train by itself, even if it gives a name.
+- A name is never invalid, and comes back as given. An empty one means no name, so a blank cell joins no trains. Any other is a name, even one space.
 - A train in portions makes an ordinary entry, unless a different train is standing on the track or arrives in the same second. Then it enters cautiously like any other, and all of its portions start early together.
 - In all else, each portion counts as a train. It needs its gap, can block or be blocked, and is listed in a conflict under its own `train`. Portions enter in the order given, so on a dead end, give the one that leaves last first.
 - `check` reports portions as an overlap.
@@ -121,6 +122,7 @@ These hold for every input:
 - If `check_permissive` finds it clear, each train that enters an occupied track starts exactly that track's cautious-entry time early, and every other train starts at its arrival. A track is occupied if a different train is standing on it, or arrives in the same second. A train that's still on its approach doesn't count here, and nor does another portion of the same train.
 - The portions of one train always have the same start.
 - If no train is in portions, the names in `portion_of` change no start.
+- An occupation whose `portion_of` is empty or left out always enters as a train by itself.
 - In a clear timetable, no train on a track that says which ends are open has to go through another train or a closed end. Trains that arrive in the same second are assumed to enter in the order given, even if that puts a different train between two portions of one.
 - A clear verdict returns every occupation, unchanged and in order.
 - Any other verdict has at least one conflict.
@@ -140,7 +142,7 @@ The compiler also checks that the code that judges a track is only reached throu
 
 ## What's only tested
 - Which fault an `InvalidInput` names, if its record has several.
-- That a timetable with no train in portions gets the very same verdict with the names in `portion_of` as without them. The proofs cover each by itself, and don't compare the two.
+- That a timetable with no train in portions gets the very same verdict with the names in `portion_of` as without them, and that any timetable gets the same with an empty name as with none. The proofs cover each by itself, and don't compare the two.
 - The wording of the messages for errors and conflicts.
 - That a program's limits can forbid `check_permissive`, and that it can't get round them through the private code, a wrapper or another package.
 - That a program can call either check and still be released under `must not panic` and `must terminate`.

@@ -51,9 +51,12 @@ pub fn with_caution(tracks: [Track], occupations: [Occupation]) -> List<Stay> {
 type Entrance { portion_of: Text, arrival: Seconds, end: End? }
 
 fn Entrance.of(occupation: Occupation, track: Track) -> Entrance? {
+  portion_of = try occupation.portion_of
+  if portion_of.is_empty() { return none }
+
   // Unless both ends are open, all trains enter by the same one, whether or not they name it.
   end = if track.open_ends == OpenEnds.both { occupation.enters_by } else { none }
-  Entrance { portion_of: try occupation.portion_of, arrival: occupation.arrival, end }
+  Entrance { portion_of, arrival: occupation.arrival, end }
 }
 
 // One track's arrivals and departures, each in order of time, and how many portions make each
@@ -141,9 +144,13 @@ fn Timeline.standing_at(self, time: Seconds) -> Int {
   arrived - departed
 }
 
+spec fn gives_name(occupation: Occupation) -> Bool {
+  occupation.portion_of is some(name) and name.size > 0
+}
+
 // Whether two occupations of this track are portions of one train.
 pub spec fn are_one_train(track: Track, a: Occupation, b: Occupation) -> Bool {
-  a.portion_of is not none
+  gives_name(a)
     and a.portion_of == b.portion_of
     and a.arrival == b.arrival
     and (track.open_ends != OpenEnds.both or a.enters_by == b.enters_by)

@@ -33,7 +33,7 @@ pub data Occupation {
   enters_by: End? = none,
   leaves_by: End? = none,
   // Occupations that give the same name here are portions of one train, if they also arrive on the
-  // same track, in the same second and by the same end.
+  // same track, in the same second and by the same end. An empty name means no name.
   portion_of: Text? = none,
 }
 

@@ -18,7 +18,8 @@ spec fn up_to(times: [Int], limit: Int) -> Int { times.count(time => time <= lim
 spec fn are_in_order(times: [Int]) -> Bool { times.sorted((a, b) => a < b) }
 
 spec fn Entrance.is_made_by(self, occupation: Occupation, track: Track) -> Bool {
-  occupation.portion_of == @portion_of
+  gives_name(occupation)
+    and occupation.portion_of == @portion_of
     and occupation.arrival == @arrival
     and if track.open_ends == OpenEnds.both { @end == occupation.enters_by } else { @end is none }
 }
@@ -31,13 +32,14 @@ spec fn are_counted(portions: Map<Entrance, Int>, track: Track, occupations: [Oc
 }
 
 spec fn portions_with(track: Track, occupations: [Occupation], own: Occupation) -> Int {
-  if own.portion_of is none { return 1 }
+  if not gives_name(own) { return 1 }
   occupations.count(other => are_one_train(track, own, other))
 }
 
 // This is `portions_in`, for a `proved require`, which mustn't call code.
 spec fn Timeline.count_for(self, occupation: Occupation) -> Int {
   portion_of = occupation.portion_of else return 1
+  if portion_of.size == 0 { return 1 }
   end = if @track.open_ends == OpenEnds.both { occupation.enters_by } else { none }
   @portions.get(Entrance { portion_of, arrival: occupation.arrival, end }) else 0
 }
@@ -99,10 +101,10 @@ proof fn more_than_its_portions_means_another(track: Track, occupations: [Occupa
 
   // Those standing are the train's own portions and the other trains. Without these steps, the
   // proof takes a long search, which a user's build would have to repeat.
-  if own.portion_of is none {
-    more_than_one_means_another(occupations, i)
-  } else {
+  if gives_name(own) {
     portions_and_others(track, occupations, own)
+  } else {
+    more_than_one_means_another(occupations, i)
   }
 }
 
