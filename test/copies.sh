@@ -1,6 +1,6 @@
 #!/bin/sh
-# Follows README.md's recipe for forbidding permissive entry, in a program whose supplier brings its
-# own copy of this package under another name.
+# Follows README.md's recipe for forbidding permissive entry, in a program whose suppliers bring
+# their own copies of this package, in each way that gives a copy another name.
 set -e
 
 package=$PWD
@@ -16,64 +16,86 @@ start() {
   cp "$package/package.stet" .
 }
 
-# Writes a supplier's package that adds the copy in folder $2 by the name $3.
+# Makes a copy of this package in a new folder, with $2 as its main file. Leaving out the `must`
+# lines makes it another version, and one that `stet add` needn't prove.
+edited_copy() {
+  start "$1"
+  cp -R "$package/src" .
+  grep -v '^must ' "$package/platforms.stet" > "$2"
+}
+
+# Writes a supplier's package that adds the copy in folder $2 by the name $3, and calls its $4.
 supplier() {
   start "$1"
   quietly stet add "$2" "$3"
+  if [ "$4" = check ]; then uses=nothing; else uses=own.$4; fi
   cat > "$1.stet" <<END
 pub module
 
 import $3 as own { InvalidInput }
 
-pub fn normal() -> Bool fails InvalidInput uses nothing { own.check([], []) is :clear(_) }
-
-pub fn permissive() -> Bool fails InvalidInput uses own.check_permissive {
-  own.check_permissive([], []) is :clear(_)
-}
+pub fn passes() -> Bool fails InvalidInput uses $uses { own.$4([], []) is :clear(_) }
 END
 }
-
-# Writes a program that calls the office's own normal check, and function $2 of supplier $1.
-call() {
-  cat > src/main.stet <<END
-import acme/$1
-import rail/platforms
-
-fn main() { Console.print("{platforms.check([], []) is :clear(_) and $1.$2()}") }
-END
-}
-
-build() { stet build src/main.stet --dev -o program; }
 
 follow_recipe() {
   printf '\nlimits\n' >> package.stet
   grep -m 1 '^  nobody may use' "$package/README.md" >> package.stet
 }
 
-# Supplier $1 is first granted the check of its copy, whose full name is $2, and then trusted.
-try_supplier() {
-  awk -v entry="acme/$1" -v check="$2" '{ print } $2 == entry { print "  may use " check }' added \
-    > granted
-  sed "s|^package acme/$1 .*|& trusted|" added > trusted
-  for rights in granted trusted; do
-    cp "$rights" package.stet
-    call "$1" permissive
-    follow_recipe
-    if build > log 2>&1; then echo "$1 should have been refused when $rights"; exit 1; fi
-    grep -q 'over-limits: .*check_permissive, which nobody may use' log || { cat log; exit 1; }
+# Writes a program that calls the normal check and supplier $1. The supplier is either trusted or
+# granted the permissive check of its copy, whose full name is $3.
+write_program() {
+  cat > src/main.stet <<END
+import acme/$1
+import rail/platforms
 
-    call "$1" normal
-    quietly build
-    test "$(./program)" = true
-  done
+fn main() { Console.print("{platforms.check([], []) is :clear(_) and $1.passes()}") }
+END
+
+  case $2 in
+    trusted) sed "s|^package acme/$1 .*|& trusted|" added ;;
+    granted) awk -v entry="acme/$1" -v check="$3" \
+      '{ print } $2 == entry { print "  may use " check }' added ;;
+  esac > package.stet
 }
 
-supplier planner "$package" acme/platforms
+build() { stet build src/main.stet --dev -o program; }
+
+expect_runs() {
+  quietly build
+  test "$(./program)" = true
+}
+
+expect_stopped_by_recipe() {
+  write_program "$@"
+  expect_runs
+  follow_recipe
+  if build > log 2>&1; then echo "$1 should have been refused when $2"; exit 1; fi
+  grep -q 'over-limits: .*check_permissive, which nobody may use' log || { cat log; exit 1; }
+}
+
+edited_copy renamed tracks.stet
+edited_copy revised platforms.stet
+
+supplier planner "$package" acme/platforms check_permissive
+supplier shunter ../renamed acme/tracks check_permissive
+supplier router ../revised rail/platforms check_permissive
+supplier careful "$package" acme/platforms check
 
 start office
 mkdir src
 quietly stet add "$package" rail/platforms
-quietly stet add ../planner acme/planner
+for name in planner shunter careful; do quietly stet add "../$name" "acme/$name"; done
+quietly stet add ../router acme/router --with-its rail/platforms
 cp package.stet added
 
-try_supplier planner acme/platforms/platforms.check_permissive
+for rights in granted trusted; do
+  expect_stopped_by_recipe planner $rights acme/platforms/platforms.check_permissive
+  expect_stopped_by_recipe shunter $rights acme/tracks/tracks.check_permissive
+  expect_stopped_by_recipe router $rights rail/platforms_1/platforms.check_permissive
+
+  write_program careful $rights acme/platforms/platforms.check_permissive
+  follow_recipe
+  expect_runs
+done
