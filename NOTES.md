@@ -9,7 +9,7 @@
 3. A train that enters an occupied track holds it from exactly the track's cautious-entry time before its arrival. Every other train holds it from its arrival. The portions of one train enter as one, so they don't make the track occupied for each other.
 4. A timetable that passes comes back whole: no occupation is lost, added, or changed apart from its start.
 5. Every conflict is reported once, and every reported conflict is real, with the right trains, track and times.
-6. Trains only share a track through the marked permissive check, and a build that forbids that check can't call it.
+6. Trains only share a track through the marked permissive check, and a program that follows README.md's steps for forbidding it can't use it. That ban has to name every copy of the package, and promises nothing about one that it leaves out.
 7. A timetable never passes if, on a track that says which ends are open, a train would have to go through another train or a closed end.
 8. Every blocked departure is reported once by the permissive check, with just the trains that are in its way, and no other is reported as blocked.
 9. The portions of one train always have the same start.

@@ -106,14 +106,29 @@ That prints `RE4: 0`, `IC5a: 600` and `IC5b: 600`. Without `portion_of`, they'd 
 - `check` reports portions as an overlap.
 
 ## Forbidding permissive entry
-`check_permissive` is marked as an opt-out. With these lines in its package.stet, a program that uses it doesn't build. `nobody may use other opt-outs` forbids it too.
+`check_permissive` is marked as an opt-out, which a program can ban. The ban has to name every copy of this package in the program, and a supplier's package may bring its own under another name. Stet finds the names for you:
 
-```
-limits
-  nobody may use rail/platforms.check_permissive
-```
+1. Put these lines in the program's package.stet, and run `stet check`.
 
-The ban covers the program's other packages too. Without it, a package that calls the check still needs the grant `may use platforms.check_permissive`.
+   ```
+   limits
+     nobody may use check_permissive
+   ```
+
+2. It refuses that short name, and lists the full name in every copy after `Fix: write`. Put the whole list in its place. With a supplier's copy called acme/platforms, that's:
+
+   ```
+   limits
+     nobody may use acme/platforms.check_permissive, rail/platforms.check_permissive
+   ```
+
+3. Do both again whenever you add or upgrade a package, or import one for the first time.
+
+A program that uses the permissive check then doesn't build, even through a package that's been granted the check or is marked as trusted. `check` is still allowed.
+
+No ban covers every copy without naming it, so one that comes in later is missed until you repeat the steps. `nobody may use other opt-outs` is no substitute, since it lets a trusted package through. Nor does the ban stop code that clears trains by rules of its own, or an edited copy that gives the check another name.
+
+Without a ban, a package that calls the check still needs a grant such as `may use platforms.check_permissive`, unless it's trusted.
 
 ## What's proved
 These hold for every input:
@@ -144,7 +159,7 @@ The compiler also checks that the code that judges a track is only reached throu
 - Which fault an `InvalidInput` names, if its record has several.
 - That a timetable with no train in portions gets the very same verdict with the names in `portion_of` as without them, and that any timetable gets the same with an empty name as with none. The proofs cover each by itself, and don't compare the two.
 - The wording of the messages for errors and conflicts.
-- That a program's limits can forbid `check_permissive`, and that it can't get round them through the private code, a wrapper or another package.
+- That the steps above forbid `check_permissive`, and that a program can't get round them through the private code, a wrapper or another package, even a trusted one with its own copy.
 - That a program can call either check and still be released under `must not panic` and `must terminate`.
 - That a million occupations can be checked, on one track or on 100,000, with ends or without, and in portions. The times and sizes above were measured by hand.
 

@@ -38,9 +38,14 @@ pub fn passes() -> Bool fails InvalidInput uses $uses { own.$4([], []) is :clear
 END
 }
 
+# Starts from README.md's first ban, and puts the names that `stet check` lists in its place.
 follow_recipe() {
   printf '\nlimits\n' >> package.stet
-  grep -m 1 '^  nobody may use' "$package/README.md" >> package.stet
+  cp package.stet unbanned
+  sed -n 's/^ *nobody may use/  nobody may use/p' "$package/README.md" | head -n 1 >> package.stet
+  names=$(stet check 2>&1 | sed -n 's/.*Fix: write \(.*\)\. More: .*/\1/p')
+  test -n "$names" || { echo "stet check listed no names"; exit 1; }
+  { cat unbanned; echo "  nobody may use $names"; } > package.stet
 }
 
 # Writes a program that calls the normal check and supplier $1. The supplier is either trusted or
@@ -99,3 +104,6 @@ for rights in granted trusted; do
   follow_recipe
   expect_runs
 done
+
+# README.md shows the ban that this last program ends up with.
+grep -qF "$(tail -n 1 package.stet)" "$package/README.md"
