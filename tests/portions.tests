@@ -42,8 +42,12 @@ fn starts(occupations: [Occupation], open_ends: OpenEnds? = none) -> List<Int>? 
   stays.map(stay => stay.start)
 }
 
+fn conflict(breach: Breach, take trains: List<Text>, from: Int, until: Int) -> Conflict {
+  Conflict { track: "1", trains, from, until, breach }
+}
+
 fn one_conflict(breach: Breach, take trains: List<Text>, from: Int, until: Int) -> Verdict {
-  :conflicts([Conflict { track: "1", trains, from, until, breach }])
+  :conflicts([conflict(breach, trains, from, until)])
 }
 
 test "a train in portions makes an ordinary entry" {
@@ -130,4 +134,55 @@ test "they're also cautious if a different train arrives in the same second" {
 test "the cautious approach of a train in portions needs room" {
   expect permissive([call("P", 4_000, 0, 700), call("Q", 20_000, 100, 540), a, b])
     == one_conflict(:too_long(49_500), ["P", "Q", "A", "B"], 510, 540)
+}
+
+// Two portions that can leave a dead end in turn, and a train that arrives with them.
+const inner = call("A", 8_000, 600, 1_200, "IC5")
+const outer = call("B", 8_000, 600, 1_000, "IC5")
+const x = call("X", 8_000, 600, 1_100)
+
+test "a train that's given between two portions enters after both" {
+  expect permissive([inner, x, outer], :west)
+    == one_conflict(:blocked(:west), ["B", "X"], 1_000, 1_100)
+  expect starts([inner, Occupation { ..x, departure: 900 }, outer], :west) == [510, 510, 510]
+}
+
+test "it keeps its place between separate trains, and has none on a track without ends" {
+  expect starts(unnamed([inner, x, outer]), :west) == [510, 510, 510]
+  expect starts(named("", [inner, x, outer]), :west) == [510, 510, 510]
+  expect starts([inner, x, outer]) == [510, 510, 510]
+}
+
+test "a train that's given before the first portion enters before both" {
+  expect permissive([x, inner, outer], :west)
+    == one_conflict(:blocked(:west), ["X", "A"], 1_100, 1_200)
+}
+
+test "two trains in portions enter in the order of their first portions" {
+  occupations = [
+    call("A", 6_000, 600, 1_200, "IC5"),
+    call("C", 6_000, 600, 1_000, "RE9"),
+    call("B", 6_000, 600, 1_100, "IC5"),
+    call("D", 6_000, 600, 900, "RE9"),
+  ]
+
+  expect starts(occupations, :west) == [510, 510, 510, 510]
+}
+
+test "the order of entry says who's nearest, but a conflict about length keeps the order given" {
+  trains = [a, Occupation { ..x, length: 12_000 }, b]
+  expect permissive(trains, :west) == :conflicts([
+    conflict(:too_long(37_000), ["A", "X", "B"], 510, 900),
+    conflict(:blocked(:west), ["A", "B", "X"], 900, 1_100),
+    conflict(:blocked(:west), ["B", "X"], 1_000, 1_100),
+  ])
+}
+
+test "trains that are blocked in the same second are still reported in the order given" {
+  last_in = call("Y", 1_000, 700, 1_150)
+  expect permissive([inner, Occupation { ..x, departure: 1_000 }, outer, last_in], :west)
+    == :conflicts([
+      conflict(:blocked(:west), ["X", "Y"], 1_000, 1_150),
+      conflict(:blocked(:west), ["B", "Y"], 1_000, 1_150),
+    ])
 }
