@@ -65,6 +65,9 @@ pub fn stays_when_sharing(tracks: [Track], occupations: [Occupation]) -> List<St
   // No train goes through another, or through a closed end.
   claim if succeeds and result is not none { trains_get_in_and_out(tracks, occupations) }
 
+  // No timetable relies on a different train standing between two portions of one.
+  claim if succeeds and result is not none { portions_can_stay_together(tracks, occupations) }
+
   :clear(stays) = platforms.check_permissive(tracks, occupations) else return none
   proof standing_trains_fit(tracks, occupations, stays, :permissive)
   proof holding_trains_fit(tracks, occupations, stays, :permissive)
@@ -341,6 +344,27 @@ spec fn trains_get_in_and_out(tracks: [Track], occupations: [Occupation]) -> Boo
               can_part(track, first, second)
             }
           }
+      }
+    }
+  }
+}
+
+// A different train that arrives with two portions can enter after both or before both, and still
+// part from each. This doesn't say which, so it holds whatever the order of entry is.
+spec fn portions_can_stay_together(tracks: [Track], occupations: [Occupation]) -> Bool {
+  every track in tracks {
+    every a in occupations {
+      every b in occupations {
+        every other in occupations {
+          if track.open_ends is not none
+              and are_portions(track, a, b)
+              and other.track == track.name
+              and other.arrival == a.arrival
+              and not are_portions(track, a, other) {
+            (can_part(track, a, other) and can_part(track, b, other))
+              or (can_part(track, other, a) and can_part(track, other, b))
+          }
+        }
       }
     }
   }

@@ -2,6 +2,7 @@
 
 part proofs/blocking
 
+import ./entry
 import ./rules { Stay }
 import ./sweep { Conflict }
 import ./timetable { End, OpenEnds, Seconds, Track }
@@ -213,6 +214,23 @@ spec fn stands_nearer(track: Track, stays: [Stay], end: End, i: Int, j: Int) -> 
     } else {
       end_meant(track, b.enters_by) != end
     }
+}
+
+// No different train stands between two portions of one train, even in a timetable with conflicts.
+pub proof fn portions_stand_together(
+  track: Track,
+  stays: [Stay],
+  end: End,
+  i: Int,
+  j: Int,
+  k: Int,
+) {
+  require 0 <= i < stays.size and 0 <= j < stays.size and 0 <= k < stays.size
+  require track.open_ends is not none
+  require every stay in stays { timetable.has_valid_ends(stay.occupation, track) }
+  require entry.are_one_train(track, stays[i].occupation, stays[j].occupation)
+  require not entry.are_one_train(track, stays[i].occupation, stays[k].occupation)
+  claim stands_nearer(track, stays, end, k, i) == stands_nearer(track, stays, end, k, j)
 }
 
 spec fn end_meant(track: Track, named: End?) -> End {

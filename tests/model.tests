@@ -59,15 +59,21 @@ fn model_end(track: Track, named: End?) -> End {
   if named is some(end) { end } else if track.open_ends is some(:west) { :west } else { :east }
 }
 
-// Lets the track's trains in one by one, and returns their numbers from west to east.
+// Lets the track's trains in one by one, each with all of its portions, and returns their numbers
+// from west to east.
 fn model_line(track: Track, stays: [Stay]) -> List<Int> {
   var line = List<Int>()
   for second in first_second..last_second {
     for number, stay in stays {
       if stay.occupation.track != track.name or stay.occupation.arrival != second { continue }
-      match model_end(track, stay.occupation.enters_by) {
-        :west => line.insert(0, number)
-        :east => line.push(number)
+      if line.has(number) { continue }
+      for portion, other in stays {
+        if portion == number or model_is_one_train([track], stay.occupation, other.occupation) {
+          match model_end(track, other.occupation.enters_by) {
+            :west => line.insert(0, portion)
+            :east => line.push(portion)
+          }
+        }
       }
     }
   }
@@ -277,6 +283,20 @@ test "both checks agree with the model on trains in portions" (
     List.filled_by(3, i => Track { ..track_of(track_names[i], layouts[i]), open_ends: ends[i] })
   occupations = timetable_of(portions, ends)
   expect platforms.check(tracks, occupations) == model(tracks, occupations, false)
+  expect platforms.check_permissive(tracks, occupations) == model(tracks, occupations, true)
+}
+
+test "the permissive check agrees with the model when many trains arrive together" (
+  layout: Layout,
+  open_ends: OpenEnds,
+  portions: List<Portion>,
+) {
+  tracks = [Track { ..track_of("1", layout), open_ends }]
+  occupations = timetable_of(portions, [open_ends; 3]).map(occupation => {
+    departure = occupation.departure - occupation.arrival
+    Occupation { ..occupation, track: "1", arrival: 0, departure }
+  })
+
   expect platforms.check_permissive(tracks, occupations) == model(tracks, occupations, true)
 }
 
