@@ -15,6 +15,7 @@
 9. The portions of one train always have the same start.
 10. A timetable with no train in portions gets the answer that it would if no occupation named a train that it's a portion of. The names just come back with their occupations.
 11. An empty `portion_of` gives the same starts and conflicts as none.
+12. No different train ever stands between two portions of one train.
 
 ## Other rules
 ### Sharing a track
@@ -29,12 +30,13 @@
 - Two or more occupations are portions of one train if they give the same name as `portion_of`, and arrive on the same track, in the same second, by the same end. On a track that doesn't say which ends are open, the end doesn't matter. Any other occupation is a train by itself, even if it gives a name.
 - Those names are compared exactly, and only with each other, never with a `train`. None is invalid. An empty one means no name, and comes back as given. Any other is a name, even one space.
 - In the permissive check, a train in portions that has the track to itself as it arrives makes an ordinary entry: each portion starts at its arrival, and isn't marked as cautious.
-- In all else, each portion counts as a train. It needs its gap, enters in the order given, can block or be blocked, and is listed in a conflict under its own `train`. The normal check reports portions as an overlap.
+- Among the trains that arrive on a track in one second, a train in portions enters at the place of its first portion in the order given. Its portions enter one straight after another, in the order given. That only decides who's in whose way, and which is nearest. Every other tie still goes by the order given.
+- In all else, each portion counts as a train. It needs its gap, can block or be blocked, and is listed in a conflict under its own `train`. The normal check reports portions as an overlap.
 
 ### Ends and blocked trains
 - A track may say that its west end, its east end or both are open. On one that doesn't say, trains may leave in any order.
 - On a track with one open end, an end that's left out means that end. It's still left out in the occupation that comes back.
-- Trains enter in the order of their arrivals, and those that arrive in the same second in the order given. Each is nearer to the end by which it enters than all that entered before it. They never pass each other, and they move up as needed.
+- Trains enter in the order of their arrivals, and those that arrive in the same second in the order given, with a train in portions at the place of its first. Each is nearer to the end by which it enters than all that entered before it. They never pass each other, and they move up as needed.
 - Another train is in a departing train's way if it's between that train and the end by which it leaves, began to hold the track before that departure, and departs later or in the same second by the other end. So a train on its cautious approach counts, and trains that depart in the same second by the same end leave together.
 - When other trains are judged, a blocked train is taken to have left on time.
 - Only the permissive check reports blocked trains, since sharing is already a conflict in the normal one.

@@ -102,7 +102,8 @@ That prints `RE4: 0`, `IC5a: 600` and `IC5b: 600`. Without `portion_of`, they'd 
 - Two or more occupations are portions of one train if they give exactly the same name, and arrive on the same track, in the same second and by the same end. Any other is a train by itself, even if it gives a name.
 - A name is never invalid, and comes back as given. An empty one means no name, so a blank cell joins no trains. Any other is a name, even one space.
 - A train in portions makes an ordinary entry, unless a different train is standing on the track or arrives in the same second. Then it enters cautiously like any other, and all of its portions start early together.
-- In all else, each portion counts as a train. It needs its gap, can block or be blocked, and is listed in a conflict under its own `train`. Portions enter in the order given, so on a dead end, give the one that leaves last first.
+- Trains that arrive in the same second enter in the order given, and a train in portions enters at the place of its first portion. Its portions follow one straight after another, in the order given, so on a dead end, give the one that leaves last first.
+- In all else, each portion counts as a train. It needs its gap, can block or be blocked, and is listed in a conflict under its own `train`.
 - `check` reports portions as an overlap.
 
 ## Forbidding permissive entry
@@ -138,7 +139,8 @@ These hold for every input:
 - The portions of one train always have the same start.
 - If no train is in portions, the names in `portion_of` change no start.
 - An occupation whose `portion_of` is empty or left out always enters as a train by itself.
-- In a clear timetable, no train on a track that says which ends are open has to go through another train or a closed end. Trains that arrive in the same second are assumed to enter in the order given, even if that puts a different train between two portions of one.
+- In a clear timetable, no train on a track that says which ends are open has to go through another train or a closed end. Trains that arrive in the same second are assumed to enter in the order given, with a train in portions at the place of its first.
+- In that order of entry, no different train ever stands between two portions of one train.
 - A clear verdict returns every occupation, unchanged and in order.
 - Any other verdict has at least one conflict.
 - Every instant at which a track's rule on overlap or length is broken is in exactly one conflict about that. Throughout the conflict, its trains are just those that hold the track, and they break the rule in the way that it says.

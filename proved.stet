@@ -72,6 +72,7 @@ pub fn stays_when_sharing(tracks: [Track], occupations: [Occupation]) -> List<St
   proof standing_trains_fit(tracks, occupations, stays, :permissive)
   proof holding_trains_fit(tracks, occupations, stays, :permissive)
   proof unblocked_trains_get_out(tracks, occupations, stays)
+  proof portions_get_out_together(tracks, occupations)
   stays
 }
 
@@ -339,13 +340,29 @@ spec fn trains_get_in_and_out(tracks: [Track], occupations: [Occupation]) -> Boo
           and way_through(track, first.leaves_by) is not none
           and every j, second in occupations {
             if second.track == track.name
-                and (first.arrival < second.arrival or (first.arrival == second.arrival and i < j))
+                and enters_before(track, occupations, i, j)
                 and second.arrival < first.departure {
               can_part(track, first, second)
             }
           }
       }
     }
+  }
+}
+
+spec fn enters_before(track: Track, occupations: [Occupation], i: Int, j: Int) -> Bool {
+  a = occupations.get(i) else return false
+  b = occupations.get(j) else return false
+  if i < j { return not overtakes(track, occupations[..i], a, b) }
+  j < i and overtakes(track, occupations[..j], b, a)
+}
+
+// Whether `b` enters before `a`, although it's given later. `earlier` is what's given before `a`.
+// Within one second, that takes a portion of b's train that's given before all of a's.
+spec fn overtakes(track: Track, earlier: [Occupation], a: Occupation, b: Occupation) -> Bool {
+  if a.arrival != b.arrival { return b.arrival < a.arrival }
+  any k, leader in earlier {
+    are_portions(track, b, leader) and every m in 0..=k { not are_portions(track, a, earlier[m]) }
   }
 }
 
@@ -409,14 +426,20 @@ spec fn warn_at(conflicts: [Conflict], track: Track, time: Int) -> Bool {
 
 spec fn any_collide(track: Track, stays: [Stay], time: Int) -> Bool {
   any j, b in stays {
-    any i in 0..j { collide(track, stays[i], b, time) }
+    any i in 0..j { collide(track, stays[..i], stays[i], b, time) }
   }
 }
 
 // Whether one of two trains would run into the other by departing at this time. `a` was given
-// before `b`. The second to enter counts from the start of its approach.
-spec fn collide(track: Track, a: Stay, b: Stay, time: Int) -> Bool {
-  (first, second) = if a.occupation.arrival <= b.occupation.arrival { (a, b) } else { (b, a) }
+// right after `earlier`, and `b` later. The second to enter counts from the start of its approach.
+spec fn collide(track: Track, earlier: [Stay], a: Stay, b: Stay, time: Int) -> Bool {
+  given = earlier.map(stay => stay.occupation)
+  (first, second) = if overtakes(track, given, a.occupation, b.occupation) {
+    (b, a)
+  } else {
+    (a, b)
+  }
+
   track.open_ends is not none
     and a.occupation.track == track.name
     and b.occupation.track == track.name

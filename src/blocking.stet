@@ -18,7 +18,11 @@ pub fn conflicts_on(track: Track, stays: [Stay]) -> List<Conflict> {
   claim result.sorted((a, b) => a.from < b.from)
 
   open_ends = track.open_ends else return []
-  var by_start = List.filled_by(stays.size, number => Visit.of(stays[number], number, open_ends))
+  first_portions = entry.first_portions(track, stays)
+  var by_start = List.filled_by(stays.size, number => {
+    Visit.of(stays[number], number, first_portions[number], open_ends)
+  })
+
   spec visits = by_start
   var by_departure = copy by_start
   by_start.sort_by_int(visit => visit.start)
@@ -62,6 +66,8 @@ pub fn conflicts_on(track: Track, stays: [Stay]) -> List<Conflict> {
 // A stay with both of its ends filled in, and its position among the track's stays as given.
 type Visit {
   number: Int,
+  // The number of its train's first portion, or its own if it's a train by itself.
+  first_portion: Int,
   train: Text,
   start: Seconds,
   arrival: Seconds,
@@ -70,13 +76,14 @@ type Visit {
   leaves_by: End,
 }
 
-fn Visit.of(stay: Stay, number: Int, open_ends: OpenEnds) -> Visit {
+fn Visit.of(stay: Stay, number: Int, first_portion: Int, open_ends: OpenEnds) -> Visit {
   proved require if open_ends is :both {
     stay.occupation.enters_by is not none and stay.occupation.leaves_by is not none
   }
 
   Visit {
     number,
+    first_portion,
     train: stay.occupation.train,
     start: stay.start,
     arrival: stay.occupation.arrival,
@@ -120,8 +127,9 @@ fn Visit.is_nearer(self, end: End, other: Visit) -> Bool {
 }
 
 // This goes by arrivals, although a cautious approach may start before an earlier train arrives.
+// Within a second, a train enters at the place of its first portion, with the others right behind.
 fn Visit.enters_after(self, other: Visit) -> Bool {
-  (@arrival, @number) > (other.arrival, other.number)
+  (@arrival, @first_portion, @number) > (other.arrival, other.first_portion, other.number)
 }
 
 // There's one conflict for each blocked departure, in its turn, and no other. Here and below, a
@@ -207,13 +215,19 @@ pub spec fn is_in_the_way(track: Track, stays: [Stay], j: Int, i: Int) -> Bool {
 spec fn stands_nearer(track: Track, stays: [Stay], end: End, i: Int, j: Int) -> Bool {
   a = stays.get(i)?.occupation else return false
   b = stays.get(j)?.occupation else return false
-  a_is_later = a.arrival > b.arrival or (a.arrival == b.arrival and i > j)
+  a_is_later = a.arrival > b.arrival or (a.arrival == b.arrival and follows(track, stays, i, j))
   i != j
     and if a_is_later {
       end_meant(track, a.enters_by) == end
     } else {
       end_meant(track, b.enters_by) != end
     }
+}
+
+// Whether train i enters after train j, if they arrive in the same second.
+spec fn follows(track: Track, stays: [Stay], i: Int, j: Int) -> Bool {
+  (own, other) = (entry.first_portion(track, stays, i), entry.first_portion(track, stays, j))
+  if own == other { i > j } else { own > other }
 }
 
 // No different train stands between two portions of one train, even in a timetable with conflicts.

@@ -1,4 +1,4 @@
-// Decides when each train starts to hold its track.
+// Decides which occupations enter as one train, and when each starts to hold its track.
 
 part proofs/entry
 
@@ -45,6 +45,27 @@ pub fn with_caution(tracks: [Track], occupations: [Occupation]) -> List<Stay> {
   }
 
   stays
+}
+
+// Returns, for each of one track's stays, the position of its train's first portion. A train by
+// itself has its own position.
+pub fn first_portions(track: Track, stays: [Stay]) -> List<Int> {
+  claim result.size == stays.size
+  claim every i, first in result { first == first_portion(track, stays, i) }
+
+  var by_entrance = Map<Entrance, Int>(), firsts = List<Int>()
+  for number, stay in stays {
+    invariant are_the_first(by_entrance, track, stays[..number])
+    invariant firsts.size == number
+    invariant every i, first in firsts { first == first_portion(track, stays, i) }
+
+    firsts.push(match Entrance.of(stay.occupation, track) {
+      some(entrance) => by_entrance.get_or_insert(entrance, number)
+      none => number
+    })
+  }
+
+  firsts
 }
 
 // What the portions of one train have in common, apart from their track.
@@ -154,6 +175,12 @@ pub spec fn are_one_train(track: Track, a: Occupation, b: Occupation) -> Bool {
     and a.portion_of == b.portion_of
     and a.arrival == b.arrival
     and (track.open_ends != OpenEnds.both or a.enters_by == b.enters_by)
+}
+
+// The position of the first of this track's stays that's a portion of the same train as stay i.
+pub spec fn first_portion(track: Track, stays: [Stay], i: Int) -> Int {
+  own = stays.get(i) else return i
+  stays.find_where(other => are_one_train(track, own.occupation, other.occupation)) else i
 }
 
 // Whether the timetable has another train standing on the track as occupation i arrives there.

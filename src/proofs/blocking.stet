@@ -10,6 +10,7 @@ spec fn are_visits(visits: [Visit], track: Track, stays: [Stay]) -> Bool {
 
 spec fn Visit.stands_for(self, track: Track, stays: [Stay]) -> Bool {
   stays.get(@number) is some(stay)
+    and @first_portion == entry.first_portion(track, stays, @number)
     and @train == stay.occupation.train
     and @start == stay.start
     and @arrival == stay.occupation.arrival

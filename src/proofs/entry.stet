@@ -31,6 +31,13 @@ spec fn are_counted(portions: Map<Entrance, Int>, track: Track, occupations: [Oc
   }
 }
 
+spec fn are_the_first(by_entrance: Map<Entrance, Int>, track: Track, stays: [Stay]) -> Bool {
+  every entrance: Entrance {
+    by_entrance.get(entrance)
+      == stays.find_where(stay => entrance.is_made_by(stay.occupation, track))
+  }
+}
+
 spec fn portions_with(track: Track, occupations: [Occupation], own: Occupation) -> Int {
   if not gives_name(own) { return 1 }
   occupations.count(other => are_one_train(track, own, other))

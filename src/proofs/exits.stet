@@ -29,8 +29,66 @@ proof fn collisions_are_on_track(track: Track, stays: [Stay], time: Int) {
 
   last = stays.last() else return
   others = stays[..stays.size - 1]
+  own = verdict.on_track(others, track)
   collisions_are_on_track(track, others, time)
+  collisions_with_one_are_on_track(track, others, last, time)
+  one_more_collides(track, others, last, time)
+  one_more_collides(track, own, last, time)
   prove stays == others + [last]
+}
+
+spec fn any_collide_with(track: Track, stays: [Stay], b: Stay, time: Int) -> Bool {
+  any i, a in stays { collide(track, stays[..i], a, b, time) }
+}
+
+proof fn one_more_collides(track: Track, stays: [Stay], last: Stay, time: Int) {
+  claim any_collide(track, stays + [last], time)
+    == (any_collide(track, stays, time) or any_collide_with(track, stays, last, time))
+
+  prove every i in 0..=stays.size { (stays + [last])[..i] == stays[..i] }
+}
+
+proof fn collisions_with_one_are_on_track(track: Track, stays: [Stay], b: Stay, time: Int) {
+  claim any_collide_with(track, stays, b, time)
+    == any_collide_with(track, verdict.on_track(stays, track), b, time)
+
+  last = stays.last() else return
+  others = stays[..stays.size - 1]
+  own = verdict.on_track(others, track)
+  collisions_with_one_are_on_track(track, others, b, time)
+  overtaking_is_on_track(track, others, last.occupation, b.occupation)
+  one_more_collides_with(track, others, last, b, time)
+  one_more_collides_with(track, own, last, b, time)
+  prove stays == others + [last]
+}
+
+proof fn one_more_collides_with(track: Track, stays: [Stay], last: Stay, b: Stay, time: Int) {
+  claim any_collide_with(track, stays + [last], b, time)
+    == (any_collide_with(track, stays, b, time) or collide(track, stays, last, b, time))
+
+  prove every i in 0..=stays.size { (stays + [last])[..i] == stays[..i] }
+}
+
+proof fn overtaking_is_on_track(track: Track, earlier: [Stay], a: Occupation, b: Occupation) {
+  claim overtakes(track, earlier.map(stay => stay.occupation), a, b)
+    == overtakes(track, verdict.on_track(earlier, track).map(stay => stay.occupation), a, b)
+
+  last = earlier.last() else return
+  others = earlier[..earlier.size - 1]
+  own = verdict.on_track(others, track)
+  overtaking_is_on_track(track, others, a, b)
+  one_more_leads(track, others, last, a, b)
+  one_more_leads(track, own, last, a, b)
+  prove earlier == others + [last]
+}
+
+proof fn one_more_leads(track: Track, stays: [Stay], last: Stay, a: Occupation, b: Occupation) {
+  spec last_leads = a.arrival == b.arrival
+    and are_portions(track, b, last.occupation)
+    and every stay in stays + [last] { not are_portions(track, a, stay.occupation) }
+
+  claim overtakes(track, (stays + [last]).map(stay => stay.occupation), a, b)
+    == (overtakes(track, stays.map(stay => stay.occupation), a, b) or last_leads)
 }
 
 proof fn warning_is_exact(conflicts: [Conflict], track: Track, stays: [Stay], time: Int) {
@@ -75,12 +133,41 @@ proof fn unblocked_trains_get_out(tracks: [Track], occupations: [Occupation], st
     every i, a in occupations {
       every j, b in occupations {
         if i < j {
-          not collide(track, stays[i], stays[j], min(a.departure, b.departure))
+          not collide(track, stays[..i], stays[i], stays[j], min(a.departure, b.departure))
         }
       }
     }
   } by {
     warning_is_exact([], track, stays, min(a.departure, b.departure))
+  }
+}
+
+proof fn portions_get_out_together(tracks: [Track], occupations: [Occupation]) {
+  require timetable.is_valid(tracks, occupations) and trains_get_in_and_out(tracks, occupations)
+  claim portions_can_stay_together(tracks, occupations)
+
+  prove every track in tracks {
+    every i, a in occupations {
+      every j, b in occupations {
+        every k, other in occupations {
+          if are_portions(track, a, b) and not are_portions(track, a, other) {
+            enters_before(track, occupations, i, k) == enters_before(track, occupations, j, k)
+              and enters_before(track, occupations, k, i) != enters_before(track, occupations, i, k)
+              and enters_before(track, occupations, k, j) != enters_before(track, occupations, j, k)
+          }
+        }
+      }
+    }
+  } by {
+    portions_enter_together(track, occupations, i, j, k)
+  }
+}
+
+proof fn portions_enter_together(track: Track, occupations: [Occupation], i: Int, j: Int, k: Int) {
+  require 0 <= i < occupations.size and 0 <= j < occupations.size and 0 <= k < occupations.size
+  claim if are_portions(track, occupations[i], occupations[j])
+      and not are_portions(track, occupations[i], occupations[k]) {
+    enters_before(track, occupations, i, k) == enters_before(track, occupations, j, k)
   }
 }
 
