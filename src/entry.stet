@@ -55,6 +55,7 @@ pub fn first_portions(track: Track, stays: [Stay]) -> List<Int> {
 
   var by_entrance = Map<Entrance, Int>(), firsts = List<Int>()
   for number, stay in stays {
+    // The map has the first portion of each train so far, and no later stay can change that.
     invariant are_the_first(by_entrance, track, stays[..number])
     invariant firsts.size == number
     invariant every i, first in firsts { first == first_portion(track, stays, i) }

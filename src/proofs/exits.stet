@@ -32,9 +32,10 @@ proof fn collisions_are_on_track(track: Track, stays: [Stay], time: Int) {
   own = verdict.on_track(others, track)
   collisions_are_on_track(track, others, time)
   collisions_with_one_are_on_track(track, others, last, time)
+
+  // The last stay adds the same collisions to both lists.
   one_more_collides(track, others, last, time)
   one_more_collides(track, own, last, time)
-  prove stays == others + [last]
 }
 
 spec fn any_collide_with(track: Track, stays: [Stay], b: Stay, time: Int) -> Bool {
@@ -44,8 +45,6 @@ spec fn any_collide_with(track: Track, stays: [Stay], b: Stay, time: Int) -> Boo
 proof fn one_more_collides(track: Track, stays: [Stay], last: Stay, time: Int) {
   claim any_collide(track, stays + [last], time)
     == (any_collide(track, stays, time) or any_collide_with(track, stays, last, time))
-
-  prove every i in 0..=stays.size { (stays + [last])[..i] == stays[..i] }
 }
 
 proof fn collisions_with_one_are_on_track(track: Track, stays: [Stay], b: Stay, time: Int) {
@@ -57,16 +56,15 @@ proof fn collisions_with_one_are_on_track(track: Track, stays: [Stay], b: Stay, 
   own = verdict.on_track(others, track)
   collisions_with_one_are_on_track(track, others, b, time)
   overtaking_is_on_track(track, others, last.occupation, b.occupation)
+
+  // The last stay adds the same collision to both lists, or none.
   one_more_collides_with(track, others, last, b, time)
   one_more_collides_with(track, own, last, b, time)
-  prove stays == others + [last]
 }
 
 proof fn one_more_collides_with(track: Track, stays: [Stay], last: Stay, b: Stay, time: Int) {
   claim any_collide_with(track, stays + [last], b, time)
     == (any_collide_with(track, stays, b, time) or collide(track, stays, last, b, time))
-
-  prove every i in 0..=stays.size { (stays + [last])[..i] == stays[..i] }
 }
 
 proof fn overtaking_is_on_track(track: Track, earlier: [Stay], a: Occupation, b: Occupation) {
