@@ -1,7 +1,7 @@
 # Notes
 
 ## Open questions
-1. **Should a train in portions enter cautiously when a different train is on the track?** Here it does, and all of its portions start early together. The ticket on portions says that such a train makes an ordinary entry, and gives no exception, but none of its cases has another train there. Taken to the letter, it would let a train run in behind a standing one with no caution, against SPEC.md and rule 3, so the rule was kept. The same goes for a different train that arrives in the same second. The alternative is to exempt trains in portions from that rule, in SPEC.md too.
+None.
 
 ## Rules that must always hold
 1. A timetable never passes if, at any instant, the trains on a track and the gaps between them need more than its usable length.
@@ -23,13 +23,14 @@
 - A track is occupied at an arrival if the timetable has another train standing on it then, so one train's cautious approach never makes another cautious. They still have to fit from the moment that both hold the track.
 - An entry is still marked as cautious on a track whose cautious-entry time is 0.
 - The gap is between neighbours, so three trains need two gaps. Each track has its own.
-- A train may arrive in the second that another departs, and that's neither an overlap nor a cautious entry.
+- A train may arrive in the second that another departs, even by the same end, and that's neither an overlap nor a cautious entry.
 - A train's name is only a label. One that's on two tracks at once passes, and two occupations with the same `train` count as two trains.
 
 ### Trains in portions
 - Two or more occupations are portions of one train if they give the same name as `portion_of`, and arrive on the same track, in the same second, by the same end. On a track that doesn't say which ends are open, the end doesn't matter. Any other occupation is a train by itself, even if it gives a name.
 - Those names are compared exactly, and only with each other, never with a `train`. None is invalid. An empty one means no name, and comes back as given. Any other is a name, even one space.
 - In the permissive check, a train in portions that has the track to itself as it arrives makes an ordinary entry: each portion starts at its arrival, and isn't marked as cautious.
+- It enters cautiously if a different train stands there or arrives in that second, and all of its portions then start early together.
 - Among the trains that arrive on a track in one second, a train in portions enters at the place of its first portion in the order given. Its portions enter one straight after another, in the order given. That only decides who's in whose way, and which is nearest. Every other tie still goes by the order given.
 - In all else, each portion counts as a train. It needs its gap, can block or be blocked, and is listed in a conflict under its own `train`. The normal check reports portions as an overlap.
 

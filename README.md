@@ -32,7 +32,9 @@ Both return a `Verdict`:
 - `:clear(stays)` has a `Stay` for each occupation, in the order given. That's the `occupation`, its adjusted `start`, and whether it `is_cautious`.
 - `:conflicts(conflicts)` has a `Conflict` for each stretch of time in which the same trains break a track's rule. That's the `track`, the `trains`, the times `from` and `until`, and the `breach`, which is `:overlap` or `:too_long(centimetres needed)`. It also has one for each train that can't get out, whose `breach` is `:blocked(end)`.
 
-A stay or a stretch includes its first second but not its end, so a train may arrive as another departs. NOTES.md has the other choices that were made, such as for trains that arrive together.
+A stay or a stretch includes its first second but not its end, so a train may arrive in the second that another departs, even by the same end. If you need time between them, add it to the departure. NOTES.md has the other choices that were made, such as for trains that arrive together.
+
+To store or export a verdict, copy it into records of your own.
 
 A clear verdict doesn't say that a train isn't on two tracks at once. Nor does it say that a train can get out past the others, unless its track says which ends are open.
 

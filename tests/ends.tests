@@ -70,6 +70,14 @@ test "trains that depart towards each other in the same second block each other"
     == :conflicts([blocked(:east, ["A", "B"], 600, 600), blocked(:west, ["B", "A"], 600, 600)])
 }
 
+test "a train may enter by an end in the second that another leaves by it, but no sooner" {
+  (a, b) = (call("A", 0, 600, :west, :east), call("B", 600, 900, :east, :west))
+  expect permissive(:both, [a, b]) is :clear(stays)
+    and stays.map(stay => (stay.start, stay.is_cautious)) == [(0, false), (600, false)]
+  expect permissive(:both, [Occupation { ..a, departure: 601 }, b])
+    == :conflicts([blocked(:east, ["A", "B"], 601, 900)])
+}
+
 test "a train is blocked until the last of those in its way departs" {
   expect permissive(:east, [call("A", 0, 500), call("B", 100, 900), call("C", 200, 700)])
     == :conflicts([blocked(:east, ["A", "B", "C"], 500, 900)])
