@@ -40,7 +40,15 @@ A clear verdict doesn't say that a train isn't on two tracks at once. Nor does i
 
 Both fail with `InvalidInput`, which gives the position of the first bad record, for an unknown or repeated track, a length that isn't positive, a negative gap or cautious-entry time, a departure that isn't after its arrival, an arrival so early that a cautious entry wouldn't fit in 64 bits, or an end that doesn't suit its track.
 
-A million occupations take about a second to check, or two with ends or in portions. Each conflict names all of its trains, so the report grows with the square of the number that are on one track at once: 5,000 of them take 1 GB. So does the time, even if they all fit: 20,000 take about a second.
+A million occupations take about a second to check, or two with ends or in portions. But time and memory grow with the square of the number that are on one track at once, since each conflict names all of its trains. The time does even if they all fit, and a track with ends costs more. These figures are for `check_permissive` with short train names, and the times vary with the machine:
+
+| On one track at once | Without ends | With ends |
+|-|-|-|
+| 5,000 trains that don't fit, and with ends also shut each other in | 1 s and 1 GB | 3 s and 3 GB |
+| 5,000 that fit, and with ends shut each other in | 0.1 s | 1 s and 1 GB |
+| 20,000 that fit, and leave in turn | 2 s | 3 s |
+| 40,000 that fit, and leave in turn | 15 s | 20 s |
+| 40,000 portions that fit, and depart together | 0.05 s | 8 to 15 s |
 
 ## Dead ends and through tracks
 A track may give its `open_ends`, as `:west`, `:east` or `:both`. Trains never pass each other, so on this dead end, the one that comes in second and leaves last shuts the first one in.
