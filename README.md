@@ -45,7 +45,7 @@ A million occupations take about a second to check, or two with ends or in porti
 | On one track at once | Without ends | With ends |
 |-|-|-|
 | 5,000 trains that don't fit, and with ends also shut each other in | 1 s and 1 GB | 3 s and 3 GB |
-| 5,000 that fit, and with ends shut each other in | 0.1 s | 1 s and 1 GB |
+| 5,000 that fit, and with ends shut each other in | 0.2 s | 1 s and 1 GB |
 | 20,000 that fit, and leave in turn | 2 s | 3 s |
 | 40,000 that fit, and leave in turn | 15 s | 20 s |
 | 40,000 portions that fit, and depart together | 0.05 s | 8 to 15 s |
