@@ -16,9 +16,9 @@ start() {
   cp "$package/package.stet" .
 }
 
-# Makes a copy of this package in a new folder, with $2 as its main file. Leaving out the `must`
-# lines makes it another version, and one that `stet add` needn't prove.
-edited_copy() {
+# Makes a copy of this package in a new folder, with $2 as its main file. It leaves out the `must`
+# lines, which no ban depends on, or `stet add` would take a minute to prove each copy.
+copy_package() {
   start "$1"
   cp -R "$package/src" .
   grep -v '^must ' "$package/platforms.stet" > "$2"
@@ -80,17 +80,19 @@ expect_stopped_by_recipe() {
   grep -q 'over-limits: .*check_permissive, which nobody may use' log || { cat log; exit 1; }
 }
 
-edited_copy renamed tracks.stet
-edited_copy revised platforms.stet
+copy_package original platforms.stet
+copy_package renamed tracks.stet
+copy_package revised platforms.stet
+echo '// Another version.' >> platforms.stet
 
-supplier planner "$package" acme/platforms check_permissive
+supplier planner ../original acme/platforms check_permissive
 supplier shunter ../renamed acme/tracks check_permissive
 supplier router ../revised rail/platforms check_permissive
-supplier careful "$package" acme/platforms check
+supplier careful ../original acme/platforms check
 
 start office
 mkdir src
-quietly stet add "$package" rail/platforms
+quietly stet add ../original rail/platforms
 for name in planner shunter careful; do quietly stet add "../$name" "acme/$name"; done
 quietly stet add ../router acme/router --with-its rail/platforms
 cp package.stet added
