@@ -94,26 +94,22 @@ test "a fault in an occupation's ends comes after its other faults" {
     and found == fault
 }
 
-test "each fault has its own explanation" {
-  expect TrackFault.all.map(fault => "{InvalidInput.track(7, fault)}") == [
-    "tracks[7]: its usable length has to be more than 0",
-    "tracks[7]: its gap can't be negative",
-    "tracks[7]: its cautious-entry time can't be negative",
-    "tracks[7]: an earlier track has the same name",
+test "each fault has its own explanation, after the position of its record" {
+  at = each(0, 2, 7)
+  expect TrackFault.all.map(fault => "{InvalidInput.track(at, fault)}") == [
+    "tracks[{at}]: its usable length has to be more than 0",
+    "tracks[{at}]: its gap can't be negative",
+    "tracks[{at}]: its cautious-entry time can't be negative",
+    "tracks[{at}]: an earlier track has the same name",
   ]
 
-  expect OccupationFault.all.map(fault => "{InvalidInput.occupation(7, fault)}") == [
-    "occupations[7]: its track isn't among the tracks",
-    "occupations[7]: its length has to be more than 0",
-    "occupations[7]: its departure has to be after its arrival",
-    "occupations[7]: a cautious entry would start before the earliest 64-bit time",
-    "occupations[7]: it names an end of its track that's closed",
-    "occupations[7]: it has to name both of its ends, since its track is open at both",
-    "occupations[7]: it names an end, but its track doesn't say which are open",
+  expect OccupationFault.all.map(fault => "{InvalidInput.occupation(at, fault)}") == [
+    "occupations[{at}]: its track isn't among the tracks",
+    "occupations[{at}]: its length has to be more than 0",
+    "occupations[{at}]: its departure has to be after its arrival",
+    "occupations[{at}]: a cautious entry would start before the earliest 64-bit time",
+    "occupations[{at}]: it names an end of its track that's closed",
+    "occupations[{at}]: it has to name both of its ends, since its track is open at both",
+    "occupations[{at}]: it names an end, but its track doesn't say which are open",
   ]
 }
-
-expect "{InvalidInput.track(2, :negative_gap)}" == "tracks[2]: its gap can't be negative"
-
-expect "{InvalidInput.occupation(0, :unknown_track)}"
-  == "occupations[0]: its track isn't among the tracks"
