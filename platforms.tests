@@ -1,4 +1,4 @@
-import ./tests/helpers { call, cautious, conflict, planned }
+import ./tests/helpers { call, cautious, conflict, planned, track }
 
 const north = Track { name: "north", usable_length: 30_000, gap: 500, cautious_entry: 60 }
 const south = Track { name: "south", usable_length: 20_000, gap: 1_000, cautious_entry: 90 }
@@ -161,4 +161,38 @@ test "a cautious entry may start at the first of all times, and no earlier" {
     [north],
     [train, Occupation { ..train, arrival: first + 59 }],
   ) fails :occupation(1, :arrival_out_of_range)
+}
+
+test "the normal check also refuses an arrival that's too early for a cautious entry" {
+  first = Int.min_value()
+  expect check([track], [call("A", first + 89, 0)]) fails :occupation(0, :arrival_out_of_range)
+
+  train = call("A", first + 90, 0)
+  expect check([track], [train]) == :clear([planned(train)])
+}
+
+test "an entry is marked as cautious even if that takes no time" {
+  (a, b) = (call("A", 0, 900), call("B", 300, 600))
+  expect check_permissive([Track { ..track, cautious_entry: 0 }], [a, b])
+    == :clear([planned(a), cautious(b, 300)])
+}
+
+test "a train that's too long by itself gets a new conflict when another joins it" {
+  occupations = [call("A", 0, 600, 31_000), call("B", 300, 900)]
+  expect check([track], occupations) == :conflicts([
+    conflict(:too_long(31_000), ["A"], 0, 300),
+    conflict(:overlap, ["A", "B"], 300, 600),
+  ])
+
+  expect check_permissive([track], occupations) == :conflicts([
+    conflict(:too_long(31_000), ["A"], 0, 210),
+    conflict(:too_long(39_500), ["A", "B"], 210, 600),
+  ])
+}
+
+test "a train on its approach makes no other cautious, but both have to fit" {
+  (a, b, c) = (call("A", 100, 900), call("B", 110, 800), call("C", 40, 60))
+  expect check_permissive([track], [a, b, c]) == :clear([planned(a), cautious(b, 20), planned(c)])
+  expect check_permissive([track], [a, b, Occupation { ..c, length: 22_000 }])
+    == :conflicts([conflict(:too_long(30_500), ["B", "C"], 40, 60)])
 }

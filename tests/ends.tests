@@ -1,6 +1,6 @@
 // Tracks that say which of their ends are open.
 
-import platforms { InvalidInput, Occupation, OccupationFault }
+import platforms { InvalidInput, Occupation, OccupationFault, Track }
 import ./helpers { call, conflict, open_at, permissive, starts, through }
 
 test "both checks refuse a closed end, a missing end and an end that the track doesn't have" {
@@ -83,5 +83,20 @@ test "conflicts come by the times at which they begin, with one about length fir
     conflict(:too_long(30_001), ["B"], 400, 900),
     conflict(:blocked(:west), ["A", "B"], 400, 900),
     conflict(:too_long(30_001), ["C"], 2_000, 2_100),
+  ])
+}
+
+test "blocked trains come in the order of their tracks, ahead of their times" {
+  (one, two) = (open_at(:west), Track { ..open_at(:east), name: "2" })
+  occupations = [
+    call("A", 0, 400, on: one),
+    call("B", 100, 900, on: one),
+    call("C", 1_000, 1_400, on: two),
+    call("D", 1_100, 1_900, on: two),
+  ]
+
+  expect platforms.check_permissive([two, one], occupations) == :conflicts([
+    conflict(:blocked(:east), ["C", "D"], 1_400, 1_900, two),
+    conflict(:blocked(:west), ["A", "B"], 400, 900, one),
   ])
 }

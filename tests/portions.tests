@@ -71,6 +71,12 @@ test "a train's own name doesn't make it a portion" {
   expect starts([call("IC5", 600, 900, 12_000), b]) == [510, 510]
 }
 
+test "an occupation that's given twice is two trains, or two portions if it gives a name" {
+  twice = [call("A", 600, 900), call("A", 600, 900)]
+  expect starts(twice, :west) == [510, 510]
+  expect starts(named("IC5", twice), :west) == [600, 600]
+}
+
 test "an occupation on another track is no portion, and can't stand in for one" {
   tracks = [track, Track { ..track, name: "2" }]
   occupations = [call("P", 0, 700, 4_000), a, Occupation { ..b, track: "2" }]
@@ -124,6 +130,19 @@ test "two trains in portions enter in the order of their first portions" {
   ]
 
   expect starts(occupations, :west) == [510, 510, 510, 510]
+}
+
+test "portions that give one name and enter by different ends are two trains" {
+  others = [
+    through(call("A", 600, 1_200, 6_000), :west, :west),
+    through(call("C", 600, 1_100, 6_000), :east, :east),
+    through(call("B", 600, 1_000, 6_000), :west, :west),
+  ]
+
+  d = call("D", 600, 900, 6_000)
+  expect starts(named("IC5", others + [through(d, :east, :east)]), :both) == [510, 510, 510, 510]
+  expect permissive(named("IC5", others + [through(d, :east, :west)]), :both)
+    == :conflicts([conflict(:blocked(:west), ["D", "C", "A", "B"], 900, 1_200)])
 }
 
 test "the order of entry says who's nearest, but a conflict about length keeps the order given" {
