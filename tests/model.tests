@@ -1,17 +1,7 @@
 // Compares both checks with a slow model that's written from the rules, and looks at every second.
 
 import platforms { Breach, Conflict, End, Occupation, OpenEnds, Stay, Track, Verdict }
-
-// The numbers are small, so that ties, touching times and exact fits are common.
-type Small = Int where 0 <= it <= 5
-type Layout { spare_length: Small, gap: Small, cautious_entry: Small }
-type TrackNumber = Int where 0 <= it <= 2
-
-// A label lets trains share a name, or have names that are out of order.
-type Row { track: TrackNumber, label: Small?, extra_length: Small, arrival: u8, extra_time: Small }
-
-// Sorting these changes their order, and two of them differ only in case.
-const track_names: List<Text> = ["1a", "2", "1A"]
+import ./helpers
 
 const first_second = -20
 const last_second = 30
@@ -145,9 +135,31 @@ fn model(tracks: [Track], occupations: [Occupation], is_permissive: Bool) -> Ver
   if conflicts.is_empty() { :clear(stays) } else { :conflicts(conflicts) }
 }
 
-fn track_of(name: Str, layout: Layout) -> Track {
+// The rest of this file makes timetables, and compares the checks with the model on them.
+
+// The numbers are small, so that ties, touching times and exact fits are common.
+type Small = Int where 0 <= it <= 5
+type Layout { spare_length: Small, gap: Small, cautious_entry: Small }
+type TrackNumber = Int where 0 <= it <= 2
+type NameNumber = Int where 0 <= it <= 4
+
+// A label lets trains share a name, or have names that are out of order.
+type Row { track: TrackNumber, label: Small?, extra_length: Small, arrival: u8, extra_time: Small }
+type Journey { row: Row, enters_by: End?, leaves_by: End? }
+type Portion { journey: Journey, name: NameNumber }
+
+// Sorting these changes their order, and two of them differ only in case.
+const track_names: List<Text> = ["1a", "2", "1A"]
+
+const portion_names: List<Text?> = [none, "IC5", "ic5", "", " "]
+
+fn track_of(name: Str, layout: Layout, open_ends: OpenEnds?) -> Track {
   usable_length = 5 + 3 * layout.spare_length
-  Track { name, usable_length, gap: layout.gap, cautious_entry: layout.cautious_entry }
+  Track { name, usable_length, gap: layout.gap, cautious_entry: layout.cautious_entry, open_ends }
+}
+
+fn three_tracks(layouts: [Layout; 3], ends: [OpenEnds?; 3]) -> List<Track> {
+  List.filled_by(3, i => track_of(track_names[i], layouts[i], ends[i]))
 }
 
 fn occupation_of(number: Int, row: Row) -> Occupation {
@@ -161,11 +173,97 @@ fn occupation_of(number: Int, row: Row) -> Occupation {
   }
 }
 
-test "both checks agree with the model" (layouts: [Layout; 3], rows: List<Row>) {
-  tracks = List.filled_by(3, i => track_of(track_names[i], layouts[i]))
-  occupations = List.filled_by(rows.size, i => occupation_of(i, rows[i]))
+// Returns an end that an occupation may give for this track, as near to the wish as it allows.
+fn valid_end(open_ends: OpenEnds?, wish: End?) -> End? {
+  match try open_ends {
+    :west => wish.map(_ => End.west)
+    :east => wish.map(_ => End.east)
+    :both => wish else End.west
+  }
+}
+
+fn occupation_with_ends(number: Int, journey: Journey, ends: [OpenEnds?; 3]) -> Occupation {
+  Journey { row, enters_by, leaves_by } = journey
+  Occupation {
+    ..occupation_of(number, row),
+    enters_by: valid_end(ends[row.track], enters_by),
+    leaves_by: valid_end(ends[row.track], leaves_by),
+  }
+}
+
+fn timetable_of(portions: [Portion], ends: [OpenEnds?; 3]) -> List<Occupation> {
+  List.filled_by(portions.size, i => {
+    Portion { journey, name } = portions[i]
+
+    // There are only four times of arrival, so that many trains share one.
+    row = Row { ..journey.row, arrival: journey.row.arrival % 4 * 4 }
+    Occupation {
+      ..occupation_with_ends(i, Journey { ..journey, row }, ends),
+      portion_of: portion_names[name],
+    }
+  })
+}
+
+// Returns every timetable of trains A, B and C in which each has one of these occupations.
+fn timetables_of_three(choices: [Occupation]) -> List<List<Occupation>> {
+  var timetables = List<List<Occupation>>()
+  for a in choices {
+    for b in choices {
+      for c in choices {
+        timetables.push([
+          Occupation { ..a, train: "A" },
+          Occupation { ..b, train: "B" },
+          Occupation { ..c, train: "C" },
+        ])
+      }
+    }
+  }
+
+  timetables
+}
+
+fn expect_both_agree(tracks: [Track], occupations: [Occupation]) {
   expect platforms.check(tracks, occupations) == model(tracks, occupations, false)
+  expect_permissive_agrees(tracks, occupations)
+}
+
+fn expect_permissive_agrees(tracks: [Track], occupations: [Occupation]) {
   expect platforms.check_permissive(tracks, occupations) == model(tracks, occupations, true)
+}
+
+test "both checks agree with the model" (layouts: [Layout; 3], rows: List<Row>) {
+  occupations = List.filled_by(rows.size, i => occupation_of(i, rows[i]))
+  expect_both_agree(three_tracks(layouts, [none; 3]), occupations)
+}
+
+test "both checks agree with the model on tracks with ends" (
+  layouts: [Layout; 3],
+  ends: [OpenEnds?; 3],
+  journeys: List<Journey>,
+) {
+  occupations = List.filled_by(journeys.size, i => occupation_with_ends(i, journeys[i], ends))
+  expect_both_agree(three_tracks(layouts, ends), occupations)
+}
+
+test "both checks agree with the model on trains in portions" (
+  layouts: [Layout; 3],
+  ends: [OpenEnds?; 3],
+  portions: List<Portion>,
+) {
+  expect_both_agree(three_tracks(layouts, ends), timetable_of(portions, ends))
+}
+
+test "the permissive check agrees with the model when many trains arrive together" (
+  layout: Layout,
+  open_ends: OpenEnds,
+  portions: List<Portion>,
+) {
+  occupations = timetable_of(portions, [open_ends; 3]).map(occupation => {
+    departure = occupation.departure - occupation.arrival
+    Occupation { ..occupation, track: "1", arrival: 0, departure }
+  })
+
+  expect_permissive_agrees([track_of("1", layout, open_ends)], occupations)
 }
 
 test "both checks agree with the model on every small timetable of three trains" {
@@ -179,51 +277,7 @@ test "both checks agree with the model on every small timetable of three trains"
     }
   }
 
-  for a in choices {
-    for b in choices {
-      for c in choices {
-        occupations = [
-          Occupation { ..a, train: "A" },
-          Occupation { ..b, train: "B" },
-          Occupation { ..c, train: "C" },
-        ]
-
-        expect platforms.check(tracks, occupations) == model(tracks, occupations, false)
-        expect platforms.check_permissive(tracks, occupations) == model(tracks, occupations, true)
-      }
-    }
-  }
-}
-
-// Returns an end that an occupation may give for this track, as near to the wish as it allows.
-fn valid_end(open_ends: OpenEnds?, wish: End?) -> End? {
-  match try open_ends {
-    :west => wish.map(_ => End.west)
-    :east => wish.map(_ => End.east)
-    :both => wish else End.west
-  }
-}
-
-type Journey { row: Row, enters_by: End?, leaves_by: End? }
-
-test "both checks agree with the model on tracks with ends" (
-  layouts: [Layout; 3],
-  ends: [OpenEnds?; 3],
-  journeys: List<Journey>,
-) {
-  tracks =
-    List.filled_by(3, i => Track { ..track_of(track_names[i], layouts[i]), open_ends: ends[i] })
-  occupations = List.filled_by(journeys.size, i => {
-    Journey { row, enters_by, leaves_by } = journeys[i]
-    Occupation {
-      ..occupation_of(i, row),
-      enters_by: valid_end(ends[row.track], enters_by),
-      leaves_by: valid_end(ends[row.track], leaves_by),
-    }
-  })
-
-  expect platforms.check(tracks, occupations) == model(tracks, occupations, false)
-  expect platforms.check_permissive(tracks, occupations) == model(tracks, occupations, true)
+  for occupations in timetables_of_three(choices) { expect_both_agree(tracks, occupations) }
 }
 
 test "blocked trains agree with the model on every small timetable of three trains" {
@@ -241,110 +295,7 @@ test "blocked trains agree with the model on every small timetable of three trai
     }
   }
 
-  for a in choices {
-    for b in choices {
-      for c in choices {
-        occupations = [
-          Occupation { ..a, train: "A" },
-          Occupation { ..b, train: "B" },
-          Occupation { ..c, train: "C" },
-        ]
-
-        expect platforms.check_permissive(tracks, occupations) == model(tracks, occupations, true)
-      }
-    }
-  }
-}
-
-const portion_names: List<Text?> = [none, "IC5", "ic5", "", " "]
-
-type NameNumber = Int where 0 <= it <= 4
-type Portion { journey: Journey, name: NameNumber }
-
-fn timetable_of(portions: [Portion], ends: [OpenEnds?; 3]) -> List<Occupation> {
-  List.filled_by(portions.size, i => {
-    Journey { row, enters_by, leaves_by } = portions[i].journey
-    Occupation {
-      // There are only four times of arrival, so that many trains share one.
-      ..occupation_of(i, Row { ..row, arrival: row.arrival % 4 * 4 }),
-      enters_by: valid_end(ends[row.track], enters_by),
-      leaves_by: valid_end(ends[row.track], leaves_by),
-      portion_of: portion_names[portions[i].name],
-    }
-  })
-}
-
-test "both checks agree with the model on trains in portions" (
-  layouts: [Layout; 3],
-  ends: [OpenEnds?; 3],
-  portions: List<Portion>,
-) {
-  tracks =
-    List.filled_by(3, i => Track { ..track_of(track_names[i], layouts[i]), open_ends: ends[i] })
-  occupations = timetable_of(portions, ends)
-  expect platforms.check(tracks, occupations) == model(tracks, occupations, false)
-  expect platforms.check_permissive(tracks, occupations) == model(tracks, occupations, true)
-}
-
-test "the permissive check agrees with the model when many trains arrive together" (
-  layout: Layout,
-  open_ends: OpenEnds,
-  portions: List<Portion>,
-) {
-  tracks = [Track { ..track_of("1", layout), open_ends }]
-  occupations = timetable_of(portions, [open_ends; 3]).map(occupation => {
-    departure = occupation.departure - occupation.arrival
-    Occupation { ..occupation, track: "1", arrival: 0, departure }
-  })
-
-  expect platforms.check_permissive(tracks, occupations) == model(tracks, occupations, true)
-}
-
-fn without_names(verdict: Verdict) -> Verdict {
-  :clear(stays) = verdict else return verdict
-  :clear(stays.map(stay => Stay {
-    ..stay,
-    occupation: Occupation { ..stay.occupation, portion_of: none },
-  }))
-}
-
-test "names change nothing in a timetable with no train in portions" (
-  layouts: [Layout; 3],
-  ends: [OpenEnds?; 3],
-  portions: List<Portion>,
-) {
-  tracks =
-    List.filled_by(3, i => Track { ..track_of(track_names[i], layouts[i]), open_ends: ends[i] })
-  var named = List<Occupation>()
-  for occupation in timetable_of(portions, ends) {
-    if not named.any(other => model_is_one_train(tracks, occupation, other)) {
-      named.push(occupation)
-    }
-  }
-
-  unnamed = named.map(occupation => Occupation { ..occupation, portion_of: none })
-  expect without_names(platforms.check(tracks, named)) == platforms.check(tracks, unnamed)
-  expect without_names(platforms.check_permissive(tracks, named))
-    == platforms.check_permissive(tracks, unnamed)
-}
-
-test "an empty name gives the same starts and conflicts as no name" (
-  layouts: [Layout; 3],
-  ends: [OpenEnds?; 3],
-  portions: List<Portion>,
-) {
-  tracks =
-    List.filled_by(3, i => Track { ..track_of(track_names[i], layouts[i]), open_ends: ends[i] })
-  var empty = timetable_of(portions, ends), left_out = copy empty
-  for edit occupation in empty { occupation.portion_of = occupation.portion_of else "" }
-  for edit occupation in left_out {
-    if occupation.portion_of == "" { occupation.portion_of = none }
-  }
-
-  expect without_names(platforms.check(tracks, empty))
-    == without_names(platforms.check(tracks, left_out))
-  expect without_names(platforms.check_permissive(tracks, empty))
-    == without_names(platforms.check_permissive(tracks, left_out))
+  for occupations in timetables_of_three(choices) { expect_permissive_agrees(tracks, occupations) }
 }
 
 test "portions agree with the model on every small timetable of three trains" {
@@ -364,17 +315,50 @@ test "portions agree with the model on every small timetable of three trains" {
     }
   }
 
-  for a in choices {
-    for b in choices {
-      for c in choices {
-        occupations = [
-          Occupation { ..a, train: "A" },
-          Occupation { ..b, train: "B" },
-          Occupation { ..c, train: "C" },
-        ]
+  for occupations in timetables_of_three(choices) { expect_permissive_agrees(tracks, occupations) }
+}
 
-        expect platforms.check_permissive(tracks, occupations) == model(tracks, occupations, true)
-      }
+fn without_names(verdict: Verdict) -> Verdict {
+  :clear(stays) = verdict else return verdict
+  :clear(stays.map(stay => Stay {
+    ..stay,
+    occupation: Occupation { ..stay.occupation, portion_of: none },
+  }))
+}
+
+test "names change nothing in a timetable with no train in portions" (
+  layouts: [Layout; 3],
+  ends: [OpenEnds?; 3],
+  portions: List<Portion>,
+) {
+  tracks = three_tracks(layouts, ends)
+  var named = List<Occupation>()
+  for occupation in timetable_of(portions, ends) {
+    if not named.any(other => model_is_one_train(tracks, occupation, other)) {
+      named.push(occupation)
     }
   }
+
+  unnamed = helpers.named(none, named)
+  expect without_names(platforms.check(tracks, named)) == platforms.check(tracks, unnamed)
+  expect without_names(platforms.check_permissive(tracks, named))
+    == platforms.check_permissive(tracks, unnamed)
+}
+
+test "an empty name gives the same starts and conflicts as no name" (
+  layouts: [Layout; 3],
+  ends: [OpenEnds?; 3],
+  portions: List<Portion>,
+) {
+  tracks = three_tracks(layouts, ends)
+  var empty = timetable_of(portions, ends), left_out = copy empty
+  for edit occupation in empty { occupation.portion_of = occupation.portion_of else "" }
+  for edit occupation in left_out {
+    if occupation.portion_of == "" { occupation.portion_of = none }
+  }
+
+  expect without_names(platforms.check(tracks, empty))
+    == without_names(platforms.check(tracks, left_out))
+  expect without_names(platforms.check_permissive(tracks, empty))
+    == without_names(platforms.check_permissive(tracks, left_out))
 }
