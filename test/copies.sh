@@ -2,27 +2,7 @@
 # Follows README.md's recipe for forbidding permissive entry, in a program whose suppliers bring
 # their own copies of this package, in each way that gives a copy another name.
 set -e
-
-package=$PWD
-work=$(mktemp -d)
-trap 'rm -rf "$work"' EXIT
-
-quietly() { "$@" > "$work/log" 2>&1 || { cat "$work/log"; exit 1; }; }
-
-# Starts a project in a new folder.
-start() {
-  mkdir "$work/$1"
-  cd "$work/$1"
-  cp "$package/package.stet" .
-}
-
-# Makes a copy of this package in a new folder, with $2 as its main file. It leaves out the `must`
-# lines, which no ban depends on, or `stet add` would take a minute to prove each copy.
-copy_package() {
-  start "$1"
-  cp -R "$package/src" .
-  grep -v '^must ' "$package/platforms.stet" > "$2"
-}
+. test/lib/scratch.sh
 
 # Writes a supplier's package that adds the copy in folder $2 by the name $3, and calls its $4.
 supplier() {
@@ -40,12 +20,12 @@ END
 
 # Starts from README.md's first ban, and puts the names that `stet check` lists in its place.
 follow_recipe() {
-  printf '\nlimits\n' >> package.stet
   cp package.stet unbanned
-  sed -n 's/^ *nobody may use/  nobody may use/p' "$package/README.md" | head -n 1 >> package.stet
+  short=$(sed -n 's/^ *nobody may use //p' "$package/README.md" | head -n 1)
+  with_ban unbanned "$short" > package.stet
   names=$(stet check 2>&1 | sed -n 's/.*Fix: write \(.*\)\. More: .*/\1/p')
-  test -n "$names" || { echo "stet check listed no names"; exit 1; }
-  { cat unbanned; echo "  nobody may use $names"; } > package.stet
+  test -n "$names" || fail "stet check listed no names"
+  with_ban unbanned "$names" > package.stet
 }
 
 # Writes a program that calls the normal check and supplier $1. The supplier is either trusted or
@@ -60,24 +40,15 @@ END
 
   case $2 in
     trusted) sed "s|^package acme/$1 .*|& trusted|" added ;;
-    granted) awk -v entry="acme/$1" -v check="$3" \
-      '{ print } $2 == entry { print "  may use " check }' added ;;
+    granted) with_grant added "acme/$1" "$3" ;;
   esac > package.stet
-}
-
-build() { stet build src/main.stet --dev -o program; }
-
-expect_runs() {
-  quietly build
-  test "$(./program)" = true
 }
 
 expect_stopped_by_recipe() {
   write_program "$@"
-  expect_runs
+  expect_prints true
   follow_recipe
-  if build > log 2>&1; then echo "$1 should have been refused when $2"; exit 1; fi
-  grep -q 'over-limits: .*check_permissive, which nobody may use' log || { cat log; exit 1; }
+  expect_refused 'over-limits: .*check_permissive, which nobody may use'
 }
 
 copy_package original platforms.stet
@@ -91,7 +62,6 @@ supplier router ../revised rail/platforms check_permissive
 supplier careful ../original acme/platforms check
 
 start office
-mkdir src
 quietly stet add ../original rail/platforms
 for name in planner shunter careful; do quietly stet add "../$name" "acme/$name"; done
 quietly stet add ../router acme/router --with-its rail/platforms
@@ -104,7 +74,7 @@ for rights in granted trusted; do
 
   write_program careful $rights acme/platforms/platforms.check_permissive
   follow_recipe
-  expect_runs
+  expect_prints true
 done
 
 # README.md shows the ban that this last program ends up with.

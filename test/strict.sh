@@ -2,23 +2,9 @@
 # A user's build proves parts of the package again, and may reject what `stet prove` accepts here.
 # So this shows that a program can use all of the package, and still promise all that it does.
 set -e
+. test/lib/scratch.sh
 
-package=$PWD
-work=$(mktemp -d)
-trap 'rm -rf "$work"' EXIT
-
-# Starts a project in a new folder, with the package added to it.
-start() {
-  mkdir -p "$work/$1"
-  cd "$work/$1"
-  cp "$package/package.stet" .
-  quietly stet add "$package" rail/platforms
-}
-
-quietly() { "$@" > "$work/log" 2>&1 || { cat "$work/log"; exit 1; }; }
-
-start program
-mkdir src
+start_with_package program
 grep '^must ' "$package/platforms.stet" > src/main.stet
 cat >> src/main.stet <<'END'
 
@@ -58,7 +44,7 @@ END
 
 # A public function that's added later has to be called above too.
 for name in $(sed -n 's/^pub .*fn \([a-z_0-9]*\).*/\1/p' "$package/platforms.stet"); do
-  grep -q "platforms\.$name(" src/main.stet || { echo "the program never calls $name"; exit 1; }
+  grep -q "platforms\.$name(" src/main.stet || fail "the program never calls $name"
 done
 
 quietly stet release
@@ -85,7 +71,7 @@ END
 done
 
 # Adding a package that's built on this one proves those parts again as well.
-start planner
+start_with_package planner
 cat > planner.stet <<'END'
 pub module
 
@@ -98,5 +84,5 @@ pub fn passes(tracks: [Track], occupations: [Occupation]) -> Bool fails InvalidI
 }
 END
 
-start office
+start_with_package office
 quietly stet add "$work/planner" acme/planner
