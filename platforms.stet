@@ -8,8 +8,8 @@ must terminate
 
 import ./src/blocking
 import ./src/entry
+import ./src/results
 import ./src/rules
-import ./src/sweep
 import ./src/timetable
 import ./src/verdict
 
@@ -20,10 +20,10 @@ pub type OpenEnds = timetable.OpenEnds
 pub type Track = timetable.Track
 pub type Occupation = timetable.Occupation
 
-pub type Verdict = verdict.Verdict
-pub type Stay = rules.Stay
-pub type Conflict = sweep.Conflict
-pub type Breach = rules.Breach
+pub type Verdict = results.Verdict
+pub type Stay = results.Stay
+pub type Conflict = results.Conflict
+pub type Breach = results.Breach
 
 pub type InvalidInput = timetable.InvalidInput
 pub type TrackFault = timetable.TrackFault

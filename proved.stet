@@ -5,7 +5,7 @@ must be proved
 
 part src/proofs/exits, src/proofs/harm, src/proofs/reports
 
-import ./platforms { Conflict, End, Occupation, Seconds, Stay, Track }
+import ./platforms { Conflict, End, Occupation, Seconds, Stay, Track, Verdict }
 
 // Without permissive entry, no two trains meet on a track, and no train overhangs one.
 pub fn passes_one_at_a_time(tracks: [Track], occupations: [Occupation]) -> Bool {

@@ -3,8 +3,7 @@
 part proofs/blocking
 
 import ./entry
-import ./rules { Stay }
-import ./sweep { Conflict }
+import ./results { Conflict, Stay }
 import ./timetable { End, OpenEnds, Seconds, Track }
 
 // Returns a conflict for each blocked departure, earliest first, and then in the order given.

@@ -1,5 +1,4 @@
-import ./rules { Stay }
-import ./sweep { Conflict }
+import ./results { Conflict, Stay }
 import ./timetable { End, Occupation, Track }
 
 const track = Track {
@@ -81,13 +80,4 @@ test "the first and last of all times are checked" {
     blocked(:east, ["B", "C"], last, last),
     blocked(:west, ["C", "B"], last, last),
   ]
-}
-
-test "the message names the train, its end and those in its way" {
-  expect "{blocked(:east, ["A", "B", "C"], 500, 900)}"
-    == "track 1, A + B + C, from 500 s until 900 s: A can't leave by the east end, with B + C in its way"
-
-  // No check returns this one, but a caller can build it.
-  expect "{blocked(:west, [], 0, 0)}"
-    == "track 1, , from 0 s until 0 s: the west end can't be reached"
 }

@@ -2,7 +2,7 @@
 
 part proofs/entry
 
-import ./rules { Stay }
+import ./results { Stay }
 import ./timetable { End, Occupation, OpenEnds, Seconds, Track }
 
 // Every train holds its track from its arrival.

@@ -1,18 +1,9 @@
 // Which trains may hold one track at the same time.
 
-import ./timetable { End, Occupation, Seconds, Track }
-
-// An adjusted occupation. The train holds its track from `start` up to its departure.
-pub data Stay { occupation: Occupation, start: Seconds, is_cautious: Bool }
+import ./results { Breach, Stay }
+import ./timetable { Track }
 
 pub type Working = exclusive | permissive
-
-pub type Breach =
-  | overlap
-  // The centimetres that are needed are an i128, so that no sum of lengths can overflow.
-  | too_long(i128)
-  // A departing train can't reach this end, because others are in its way.
-  | blocked(End)
 
 // Returns what's wrong with having these trains on the track together, if anything is.
 pub fn breach(track: Track, present: [Stay], working: Working) -> Breach? {

@@ -2,36 +2,9 @@
 
 part proofs/sweep
 
-import ./rules { Breach, Stay, Working }
+import ./results { Conflict, Stay }
+import ./rules { Working }
 import ./timetable { Seconds, Track }
-
-// The same trains hold a track against its rules from `from` up to, but not including, `until`.
-// Or a train that should depart at `from` is blocked until `until`, which may be the same second.
-pub data Conflict {
-  track: Text,
-  // In the order in which they began to hold the track. A blocked train comes first instead, and
-  // then those in its way, nearest first.
-  trains: List<Text>,
-  from: Seconds,
-  until: Seconds,
-  breach: Breach,
-}
-
-Conflict is Shown {
-  fn text(self) -> Text {
-    problem = match @breach {
-      :overlap => "only one train may hold the track"
-      :too_long(needed) => "the track is shorter than the {needed} cm needed"
-      :blocked(end) => match @trains {
-        [blocked, ..] =>
-          "{blocked} can't leave by the {end.name} end, with {@trains[1..].join(" + ")} in its way"
-        [] => "the {end.name} end can't be reached"
-      }
-    }
-
-    "track {@track}, {@trains.join(" + ")}, from {@from} s until {@until} s: {problem}"
-  }
-}
 
 // Returns the conflicts among one track's stays, earliest first. The stays may be in any order.
 pub fn conflicts_on(track: Track, stays: [Stay], working: Working) -> List<Conflict> {

@@ -1,4 +1,4 @@
-import ./rules { Stay }
+import ./results { Stay }
 import ./timetable { Occupation, Track }
 
 const track = Track { name: "1", usable_length: 1_000, gap: 50, cautious_entry: 60 }

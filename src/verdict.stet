@@ -3,15 +3,10 @@
 part proofs/verdict
 
 import ./blocking
-import ./rules { Stay, Working }
-import ./sweep { Conflict }
+import ./results { Conflict, Stay, Verdict }
+import ./rules { Working }
+import ./sweep
 import ./timetable { Seconds, Track }
-
-pub type Verdict =
-  // One stay for each occupation, in the order that they were given.
-  | clear(List<Stay>)
-  // At least one conflict. They're in the order of the tracks, and then of time.
-  | conflicts(List<Conflict>)
 
 pub fn judge(tracks: [Track], take stays: List<Stay>, working: Working) -> Verdict {
   proved require timetable.are_valid_tracks(tracks)

@@ -3,7 +3,6 @@
 part of proved
 
 import ../entry
-import ../verdict { Verdict }
 
 proof fn entry_laws_fix_the_stays(
   tracks: [Track],
