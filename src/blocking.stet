@@ -4,7 +4,7 @@ part proofs/blocking
 
 import ./entry
 import ./results { Conflict, Stay }
-import ./timetable { End, OpenEnds, Seconds, Track }
+import ./timetable { End, Seconds, Track, end_meant }
 
 // Returns a conflict for each blocked departure, earliest first, and then in the order given.
 pub fn conflicts_on(track: Track, stays: [Stay]) -> List<Conflict> {
@@ -16,10 +16,10 @@ pub fn conflicts_on(track: Track, stays: [Stay]) -> List<Conflict> {
 
   claim result.sorted((a, b) => a.from < b.from)
 
-  open_ends = track.open_ends else return []
+  if track.open_ends is none { return [] }
   first_portions = entry.first_portions(track, stays)
   var by_start = List.filled_by(stays.size, number => {
-    Visit.of(stays[number], number, first_portions[number], open_ends)
+    Visit.of(stays[number], number, first_portions[number], track)
   })
 
   spec visits = by_start
@@ -75,10 +75,8 @@ type Visit {
   leaves_by: End,
 }
 
-fn Visit.of(stay: Stay, number: Int, first_portion: Int, open_ends: OpenEnds) -> Visit {
-  proved require if open_ends is :both {
-    stay.occupation.enters_by is not none and stay.occupation.leaves_by is not none
-  }
+fn Visit.of(stay: Stay, number: Int, first_portion: Int, track: Track) -> Visit {
+  proved require track.open_ends is not none and timetable.has_valid_ends(stay.occupation, track)
 
   Visit {
     number,
@@ -87,18 +85,8 @@ fn Visit.of(stay: Stay, number: Int, first_portion: Int, open_ends: OpenEnds) ->
     start: stay.start,
     arrival: stay.occupation.arrival,
     departure: stay.occupation.departure,
-    enters_by: end_used(stay.occupation.enters_by, open_ends),
-    leaves_by: end_used(stay.occupation.leaves_by, open_ends),
-  }
-}
-
-fn end_used(named: End?, open_ends: OpenEnds) -> End {
-  proved require if open_ends is :both { named is not none }
-
-  match open_ends {
-    :west => :west
-    :east => :east
-    :both => named else panic("the ends were validated")
+    enters_by: track.end_used(stay.occupation.enters_by) else panic("the ends were validated"),
+    leaves_by: track.end_used(stay.occupation.leaves_by) else panic("the ends were validated"),
   }
 }
 
@@ -197,13 +185,12 @@ pub spec fn is_blocked(track: Track, stays: [Stay], i: Int) -> Bool {
   any j in 0..stays.size { is_in_the_way(track, stays, j, i) }
 }
 
-// Whether train j is in the way as train i departs.
+// Whether train j is in the way as train i departs. None is, on a track that gives no ends.
 pub spec fn is_in_the_way(track: Track, stays: [Stay], j: Int, i: Int) -> Bool {
   own = stays.get(i) else return false
   other = stays.get(j) else return false
-  end = end_meant(track, own.occupation.leaves_by)
-  track.open_ends is not none
-    and stands_nearer(track, stays, end, j, i)
+  end = end_meant(track, own.occupation.leaves_by) else return false
+  stands_nearer(track, stays, end, j, i)
     and other.start < own.occupation.departure
     and (other.occupation.departure > own.occupation.departure
       or (other.occupation.departure == own.occupation.departure
@@ -244,8 +231,4 @@ pub proof fn portions_stand_together(
   require entry.are_one_train(track, stays[i].occupation, stays[j].occupation)
   require not entry.are_one_train(track, stays[i].occupation, stays[k].occupation)
   claim stands_nearer(track, stays, end, k, i) == stands_nearer(track, stays, end, k, j)
-}
-
-spec fn end_meant(track: Track, named: End?) -> End {
-  named else if track.open_ends == OpenEnds.east { End.east } else { End.west }
 }

@@ -3,7 +3,7 @@
 part proofs/entry
 
 import ./results { Stay }
-import ./timetable { End, Occupation, OpenEnds, Seconds, Track }
+import ./timetable { End, Occupation, Seconds, Track, end_meant }
 
 // Every train holds its track from its arrival.
 pub fn as_planned(occupations: [Occupation]) -> List<Stay> {
@@ -73,12 +73,11 @@ pub fn first_portions(track: Track, stays: [Stay]) -> List<Int> {
 type Entrance { portion_of: Text, arrival: Seconds, end: End? }
 
 fn Entrance.of(occupation: Occupation, track: Track) -> Entrance? {
+  claim result == entrance_made_by(occupation, track)
+
   portion_of = try occupation.portion_of
   if portion_of.is_empty() { return none }
-
-  // Unless both ends are open, all trains enter by the same one, whether or not they name it.
-  end = if track.open_ends == OpenEnds.both { occupation.enters_by } else { none }
-  Entrance { portion_of, arrival: occupation.arrival, end }
+  Entrance { portion_of, arrival: occupation.arrival, end: track.end_used(occupation.enters_by) }
 }
 
 // One track's arrivals and departures, each in order of time, and how many portions make each
@@ -175,7 +174,7 @@ pub spec fn are_one_train(track: Track, a: Occupation, b: Occupation) -> Bool {
   gives_name(a)
     and a.portion_of == b.portion_of
     and a.arrival == b.arrival
-    and (track.open_ends != OpenEnds.both or a.enters_by == b.enters_by)
+    and end_meant(track, a.enters_by) == end_meant(track, b.enters_by)
 }
 
 // The position of the first of this track's stays that's a portion of the same train as stay i.

@@ -110,6 +110,25 @@ table end_fault(open_ends: OpenEnds?, named: End?) -> OccupationFault? {
   _           | _           => none
 }
 
+// Returns the end that a train uses here, given the one that its occupation names. For a valid
+// occupation, that's only none on a track that doesn't say which ends are open.
+pub fn Track.end_used(self, named: End?) -> End? {
+  claim result == end_meant(self, named)
+
+  match try @open_ends {
+    :west => End.west
+    :east => End.east
+    :both => named
+  }
+}
+
+// Only a track that's open at both ends gives a train a choice.
+pub spec fn end_meant(track: Track, named: End?) -> End? {
+  if track.open_ends == OpenEnds.both { return named }
+  if track.open_ends == OpenEnds.west { return End.west }
+  if track.open_ends == OpenEnds.east { End.east } else { none }
+}
+
 pub spec fn is_valid(tracks: [Track], occupations: [Occupation]) -> Bool {
   are_valid_tracks(tracks) and every occupation in occupations {
     occupation.length > 0 and occupation.arrival < occupation.departure and any track in tracks {

@@ -81,6 +81,20 @@ test fault_of_ends {
   :both, none, none   => :missing_end
 }
 
+fn end_used_on(open_ends: OpenEnds?, named: End?) -> End? {
+  Track { ..north, open_ends }.end_used(named)
+}
+
+test end_used_on {
+  none, none   => none
+  :west, none  => :west
+  :west, :west => :west
+  :east, none  => :east
+  :east, :east => :east
+  :both, :west => :west
+  :both, :east => :east
+}
+
 test "a fault in an occupation's ends comes after its other faults" {
   open_ends: OpenEnds? = each(none, OpenEnds.east, OpenEnds.both)
   west = Occupation { ..local, enters_by: :west }

@@ -17,24 +17,24 @@ spec fn up_to(times: [Int], limit: Int) -> Int { times.count(time => time <= lim
 // without making a user's build doubt that it returns.
 spec fn are_in_order(times: [Int]) -> Bool { times.sorted((a, b) => a < b) }
 
-spec fn Entrance.is_made_by(self, occupation: Occupation, track: Track) -> Bool {
-  gives_name(occupation)
-    and occupation.portion_of == @portion_of
-    and occupation.arrival == @arrival
-    and if track.open_ends == OpenEnds.both { @end == occupation.enters_by } else { @end is none }
+// This is `Entrance.of`, for a `proved require`, which mustn't call code.
+spec fn entrance_made_by(occupation: Occupation, track: Track) -> Entrance? {
+  if not gives_name(occupation) { return none }
+  end = end_meant(track, occupation.enters_by)
+  Entrance { portion_of: try occupation.portion_of, arrival: occupation.arrival, end }
 }
 
 spec fn are_counted(portions: Map<Entrance, Int>, track: Track, occupations: [Occupation]) -> Bool {
   every entrance: Entrance {
     (portions.get(entrance) else 0)
-      == occupations.count(occupation => entrance.is_made_by(occupation, track))
+      == occupations.count(occupation => entrance_made_by(occupation, track) == entrance)
   }
 }
 
 spec fn are_the_first(by_entrance: Map<Entrance, Int>, track: Track, stays: [Stay]) -> Bool {
   every entrance: Entrance {
     by_entrance.get(entrance)
-      == stays.find_where(stay => entrance.is_made_by(stay.occupation, track))
+      == stays.find_where(stay => entrance_made_by(stay.occupation, track) == entrance)
   }
 }
 
@@ -45,10 +45,8 @@ spec fn portions_with(track: Track, occupations: [Occupation], own: Occupation) 
 
 // This is `portions_in`, for a `proved require`, which mustn't call code.
 spec fn Timeline.count_for(self, occupation: Occupation) -> Int {
-  portion_of = occupation.portion_of else return 1
-  if portion_of.size == 0 { return 1 }
-  end = if @track.open_ends == OpenEnds.both { occupation.enters_by } else { none }
-  @portions.get(Entrance { portion_of, arrival: occupation.arrival, end }) else 0
+  entrance = entrance_made_by(occupation, @track) else return 1
+  @portions.get(entrance) else 0
 }
 
 spec fn meets(own: Occupation, other: Occupation) -> Bool {
