@@ -2,7 +2,7 @@
 
 part proofs/blocking
 
-import ./entry
+import ./portions { Place }
 import ./results { Conflict, Stay }
 import ./timetable { End, Seconds, Track, end_meant }
 
@@ -17,11 +17,9 @@ pub fn conflicts_on(track: Track, stays: [Stay]) -> List<Conflict> {
   claim result.sorted((a, b) => a.from < b.from)
 
   if track.open_ends is none { return [] }
-  first_portions = entry.first_portions(track, stays)
-  var by_start = List.filled_by(stays.size, number => {
-    Visit.of(stays[number], number, first_portions[number], track)
-  })
-
+  places = portions.places(track, stays)
+  var by_start =
+    List.filled_by(stays.size, number => Visit.of(stays[number], places[number], track))
   spec visits = by_start
   var by_departure = copy by_start
   by_start.sort_by_int(visit => visit.start)
@@ -62,28 +60,23 @@ pub fn conflicts_on(track: Track, stays: [Stay]) -> List<Conflict> {
   conflicts
 }
 
-// A stay with both of its ends filled in, and its position among the track's stays as given.
+// A stay with both of its ends filled in, and its place in the order of entry.
 type Visit {
-  number: Int,
-  // The number of its train's first portion, or its own if it's a train by itself.
-  first_portion: Int,
+  place: Place,
   train: Text,
   start: Seconds,
-  arrival: Seconds,
   departure: Seconds,
   enters_by: End,
   leaves_by: End,
 }
 
-fn Visit.of(stay: Stay, number: Int, first_portion: Int, track: Track) -> Visit {
+fn Visit.of(stay: Stay, place: Place, track: Track) -> Visit {
   proved require track.open_ends is not none and timetable.has_valid_ends(stay.occupation, track)
 
   Visit {
-    number,
-    first_portion,
+    place,
     train: stay.occupation.train,
     start: stay.start,
-    arrival: stay.occupation.arrival,
     departure: stay.occupation.departure,
     enters_by: track.end_used(stay.occupation.enters_by) else panic("the ends were validated"),
     leaves_by: track.end_used(stay.occupation.leaves_by) else panic("the ends were validated"),
@@ -110,13 +103,7 @@ fn Visit.blocks(self, leaving: Visit) -> Bool {
 // Whether this train is nearer to that end than the other.
 fn Visit.is_nearer(self, end: End, other: Visit) -> Bool {
   if @enters_by != other.enters_by { return @enters_by == end }
-  if @enters_by == end { @enters_after(other) } else { other.enters_after(self) }
-}
-
-// This goes by arrivals, although a cautious approach may start before an earlier train arrives.
-// Within a second, a train enters at the place of its first portion, with the others right behind.
-fn Visit.enters_after(self, other: Visit) -> Bool {
-  (@arrival, @first_portion, @number) > (other.arrival, other.first_portion, other.number)
+  if @enters_by == end { @place.is_after(other.place) } else { other.place.is_after(@place) }
 }
 
 // There's one conflict for each blocked departure, in its turn, and no other. Here and below, a
@@ -201,19 +188,12 @@ pub spec fn is_in_the_way(track: Track, stays: [Stay], j: Int, i: Int) -> Bool {
 spec fn stands_nearer(track: Track, stays: [Stay], end: End, i: Int, j: Int) -> Bool {
   a = stays.get(i)?.occupation else return false
   b = stays.get(j)?.occupation else return false
-  a_is_later = a.arrival > b.arrival or (a.arrival == b.arrival and follows(track, stays, i, j))
   i != j
-    and if a_is_later {
+    and if portions.enters_after(track, stays, i, j) {
       end_meant(track, a.enters_by) == end
     } else {
       end_meant(track, b.enters_by) != end
     }
-}
-
-// Whether train i enters after train j, if they arrive in the same second.
-spec fn follows(track: Track, stays: [Stay], i: Int, j: Int) -> Bool {
-  (own, other) = (entry.first_portion(track, stays, i), entry.first_portion(track, stays, j))
-  if own == other { i > j } else { own > other }
 }
 
 // No different train stands between two portions of one train, even in a timetable with conflicts.
@@ -228,7 +208,7 @@ pub proof fn portions_stand_together(
   require 0 <= i < stays.size and 0 <= j < stays.size and 0 <= k < stays.size
   require track.open_ends is not none
   require every stay in stays { timetable.has_valid_ends(stay.occupation, track) }
-  require entry.are_one_train(track, stays[i].occupation, stays[j].occupation)
-  require not entry.are_one_train(track, stays[i].occupation, stays[k].occupation)
+  require portions.are_one_train(track, stays[i].occupation, stays[j].occupation)
+  require not portions.are_one_train(track, stays[i].occupation, stays[k].occupation)
   claim stands_nearer(track, stays, end, k, i) == stands_nearer(track, stays, end, k, j)
 }

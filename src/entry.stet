@@ -1,9 +1,10 @@
-// Decides which occupations enter as one train, and when each starts to hold its track.
+// Decides when each train starts to hold its track, which is early if it enters cautiously.
 
 part proofs/entry
 
+import ./portions { Tally, are_one_train }
 import ./results { Stay }
-import ./timetable { End, Occupation, Seconds, Track, end_meant }
+import ./timetable { Occupation, Seconds, Track }
 
 // Every train holds its track from its arrival.
 pub fn as_planned(occupations: [Occupation]) -> List<Stay> {
@@ -25,100 +26,63 @@ pub fn with_caution(tracks: [Track], occupations: [Occupation]) -> List<Stay> {
   claim result.size == occupations.size
   claim every i, stay in result { is_adjusted(stay, tracks, occupations, i) }
 
-  timelines = timelines_by_track(tracks, occupations)
+  by_track = traffic_by_track(tracks, occupations)
   var stays = List<Stay>()
   for i, occupation in occupations {
     invariant stays.size == i
     invariant every j, stay in stays { is_adjusted(stay, tracks, occupations, j) }
 
-    timeline = timelines.get(occupation.track) else panic("the track was validated")
+    traffic = by_track.get(occupation.track) else panic("the track was validated")
+    Traffic { track, timeline, tally } = traffic
+    proof traffic_tells_if_occupied(traffic, tracks, occupations, i)
 
-    // The timeline has this train's portions, and any more that stand there are other trains.
-    proof portions_are_found(timeline, occupations, i)
-    proof more_than_its_portions_means_another(timeline.track, occupations, i)
-
-    // The count includes each portion of the train that's arriving.
-    is_cautious = timeline.standing_at(occupation.arrival) > timeline.portions_in(occupation)
-    prove is_cautious == enters_occupied(timeline.track, occupations, i)
-    start = occupation.arrival - if is_cautious { timeline.track.cautious_entry } else { 0 }
+    // Those that stand there include the train's own portions, so any more are other trains.
+    is_cautious = timeline.standing_at(occupation.arrival) > tally.portions_in(occupation, track)
+    prove is_cautious == enters_occupied(track, occupations, i)
+    start = occupation.arrival - if is_cautious { track.cautious_entry } else { 0 }
     stays.push(Stay { occupation, start, is_cautious })
   }
 
   stays
 }
 
-// Returns, for each of one track's stays, the position of its train's first portion. A train by
-// itself has its own position.
-pub fn first_portions(track: Track, stays: [Stay]) -> List<Int> {
-  claim result.size == stays.size
-  claim every i, first in result { first == first_portion(track, stays, i) }
+// What it takes to tell whether a train finds one track occupied.
+type Traffic { track: Track, timeline: Timeline, tally: Tally }
 
-  var by_entrance = Map<Entrance, Int>(), firsts = List<Int>()
-  for number, stay in stays {
-    // The map has the first portion of each train so far, and no later stay can change that.
-    invariant are_the_first(by_entrance, track, stays[..number])
-    invariant firsts.size == number
-    invariant every i, first in firsts { first == first_portion(track, stays, i) }
-
-    firsts.push(match Entrance.of(stay.occupation, track) {
-      some(entrance) => by_entrance.get_or_insert(entrance, number)
-      none => number
-    })
-  }
-
-  firsts
-}
-
-// What the portions of one train have in common, apart from their track.
-type Entrance { portion_of: Text, arrival: Seconds, end: End? }
-
-fn Entrance.of(occupation: Occupation, track: Track) -> Entrance? {
-  claim result == entrance_made_by(occupation, track)
-
-  portion_of = try occupation.portion_of
-  if portion_of.is_empty() { return none }
-  Entrance { portion_of, arrival: occupation.arrival, end: track.end_used(occupation.enters_by) }
-}
-
-// One track's arrivals and departures, each in order of time, and how many portions make each
-// entrance.
-type Timeline {
-  track: Track,
-  arrivals: List<Seconds>,
-  departures: List<Seconds>,
-  portions: Map<Entrance, Int>,
-}
-
-fn timelines_by_track(tracks: [Track], occupations: [Occupation]) -> Map<Text, Timeline> {
+fn traffic_by_track(tracks: [Track], occupations: [Occupation]) -> Map<Text, Traffic> {
   proved require every occupation in occupations { occupation.arrival < occupation.departure }
   proved require every occupation in occupations {
     any track in tracks { track.name == occupation.track }
   }
 
   claim every occupation in occupations { result.has(occupation.track) }
-  claim every name, timeline in result { timeline.is_for(name, tracks, occupations) }
+  claim every name, traffic in result { traffic.is_for(name, tracks, occupations) }
 
-  by_track = occupations.group_by(occupation => occupation.track)
-  var timelines = Map<Text, Timeline>()
+  groups = occupations.group_by(occupation => occupation.track)
+  var by_track = Map<Text, Traffic>()
   for at, track in tracks {
     invariant every done in tracks[..at] {
-      if by_track.has(done.name) { timelines.has(done.name) }
+      if groups.has(done.name) { by_track.has(done.name) }
     }
 
-    invariant every name, timeline in timelines { timeline.is_for(name, tracks, occupations) }
+    invariant every name, traffic in by_track { traffic.is_for(name, tracks, occupations) }
 
-    if by_track.get(track.name) is some(group) {
+    if groups.get(track.name) is some(group) {
       prove group == on_track(occupations, track.name)
-      timelines[track.name] = Timeline.of(track, group)
+      (timeline, tally) = (Timeline.of(group), Tally.of(track, group))
+      by_track[track.name] = Traffic { track, timeline, tally }
     }
   }
 
-  timelines
+  by_track
 }
 
-fn Timeline.of(track: Track, occupations: [Occupation]) -> Timeline {
+// One track's arrivals and departures, each in order of time.
+type Timeline { arrivals: List<Seconds>, departures: List<Seconds> }
+
+fn Timeline.of(occupations: [Occupation]) -> Timeline {
   proved require every occupation in occupations { occupation.arrival < occupation.departure }
-  claim result.track == track and result.counts(occupations)
+  claim result.counts(occupations)
 
   arrivals = occupations.map(occupation => occupation.arrival).sorted()
   departures = occupations.map(occupation => occupation.departure).sorted()
@@ -128,27 +92,7 @@ fn Timeline.of(track: Track, occupations: [Occupation]) -> Timeline {
     arrived_less_departed(occupations, arrivals, departures, time)
   }
 
-  Timeline { track, arrivals, departures, portions: count_portions(track, occupations) }
-}
-
-fn count_portions(track: Track, occupations: [Occupation]) -> Map<Entrance, Int> {
-  claim are_counted(result, track, occupations)
-
-  var portions = Map<Entrance, Int>()
-  for occupation in occupations {
-    if Entrance.of(occupation, track) is some(entrance) { portions.increment(entrance) }
-  }
-
-  portions
-}
-
-// Counts the portions in this occupation's train. A train by itself is one.
-fn Timeline.portions_in(self, occupation: Occupation) -> Int {
-  proved require @count_for(occupation) > 0
-  claim result == @count_for(occupation)
-
-  entrance = Entrance.of(occupation, @track) else return 1
-  @portions.get(entrance) else panic("every entrance was counted")
+  Timeline { arrivals, departures }
 }
 
 // Counts the trains that have arrived by this time and haven't yet departed.
@@ -163,24 +107,6 @@ fn Timeline.standing_at(self, time: Seconds) -> Int {
   proof count_is_position(@arrivals, arrived, time)
   proof count_is_position(@departures, departed, time)
   arrived - departed
-}
-
-spec fn gives_name(occupation: Occupation) -> Bool {
-  occupation.portion_of is some(name) and name.size > 0
-}
-
-// Whether two occupations of this track are portions of one train.
-pub spec fn are_one_train(track: Track, a: Occupation, b: Occupation) -> Bool {
-  gives_name(a)
-    and a.portion_of == b.portion_of
-    and a.arrival == b.arrival
-    and end_meant(track, a.enters_by) == end_meant(track, b.enters_by)
-}
-
-// The position of the first of this track's stays that's a portion of the same train as stay i.
-pub spec fn first_portion(track: Track, stays: [Stay], i: Int) -> Int {
-  own = stays.get(i) else return i
-  stays.find_where(other => are_one_train(track, own.occupation, other.occupation)) else i
 }
 
 // Whether the timetable has another train standing on the track as occupation i arrives there.

@@ -5,15 +5,14 @@ part of blocking
 spec fn are_visits(visits: [Visit], track: Track, stays: [Stay]) -> Bool {
   track.open_ends is not none
     and visits.size == stays.size
-    and every i, visit in visits { visit.number == i and visit.stands_for(track, stays) }
+    and every i, visit in visits { visit.place.number == i and visit.stands_for(track, stays) }
 }
 
 spec fn Visit.stands_for(self, track: Track, stays: [Stay]) -> Bool {
-  stays.get(@number) is some(stay)
-    and @first_portion == entry.first_portion(track, stays, @number)
+  stays.get(@place.number) is some(stay)
+    and @place.is_for(track, stays, @place.number)
     and @train == stay.occupation.train
     and @start == stay.start
-    and @arrival == stay.occupation.arrival
     and @departure == stay.occupation.departure
     and @enters_by == end_meant(track, stay.occupation.enters_by)
     and @leaves_by == end_meant(track, stay.occupation.leaves_by)
@@ -21,7 +20,7 @@ spec fn Visit.stands_for(self, track: Track, stays: [Stay]) -> Bool {
 
 spec fn are_told_apart(visits: [Visit]) -> Bool {
   every a in visits {
-    every b in visits { a.number != b.number or a == b }
+    every b in visits { a.place.number != b.place.number or a == b }
   }
 }
 
@@ -147,11 +146,11 @@ proof fn account_is_report(
   require are_visits(visits, track, stays) and leaving.stands_for(track, stays)
   require is_permutation(present, holding_before(visits, leaving.departure))
   require if are_told_apart(present) { is_account(found, leaving, present, track) }
-  claim is_finding(found, track, stays, leaving.number)
+  claim is_finding(found, track, stays, leaving.place.number)
 
-  spec i = leaving.number
+  spec i = leaving.place.number
   spec end = leaving.leaves_by
-  prove every other in present { visits.get(other.number) == other }
+  prove every other in present { visits.get(other.place.number) == other }
   prove are_told_apart(present)
 
   prove every j, other in visits {
@@ -181,8 +180,9 @@ proof fn account_is_report(
 
 spec fn are_in_turn(by_departure: [Visit], track: Track, stays: [Stay]) -> Bool {
   every j, later in by_departure {
-    later.stands_for(track, stays)
-      and every i in 0..j { departs_first(stays, by_departure[i].number, later.number) }
+    later.stands_for(track, stays) and every i in 0..j {
+      departs_first(stays, by_departure[i].place.number, later.place.number)
+    }
   }
 }
 
@@ -204,9 +204,9 @@ spec fn are_reported_so_far(
   track: Track,
   stays: [Stay],
 ) -> Bool {
-  conflicts.size == done.count(visit => is_blocked(track, stays, visit.number))
+  conflicts.size == done.count(visit => is_blocked(track, stays, visit.place.number))
     and (every visit in done {
-      is_reported_if_blocked(conflicts, track, stays, visit.number)
+      is_reported_if_blocked(conflicts, track, stays, visit.place.number)
     })
     and every conflict in conflicts {
       any i in 0..stays.size { reports(conflict, track, stays, i) }
@@ -222,21 +222,23 @@ proof fn turn_is_count(
 ) {
   require are_visits(visits, track, stays) and is_permutation(by_departure, visits)
   require are_in_turn(by_departure, track, stays) and 0 <= at < by_departure.size
-  claim turn(track, stays, by_departure[at].number)
-    == by_departure[..at].count(visit => is_blocked(track, stays, visit.number))
+  claim turn(track, stays, by_departure[at].place.number)
+    == by_departure[..at].count(visit => is_blocked(track, stays, visit.place.number))
 
-  spec i = by_departure[at].number
+  spec i = by_departure[at].place.number
   count_by_number(
     visits,
-    visit => is_blocked(track, stays, visit.number) and departs_first(stays, visit.number, i),
+    visit => is_blocked(track, stays, visit.place.number)
+      and departs_first(stays, visit.place.number, i),
     j => is_blocked(track, stays, j) and departs_first(stays, j, i),
   )
 
   count_of_prefix(
     by_departure,
     at,
-    visit => is_blocked(track, stays, visit.number) and departs_first(stays, visit.number, i),
-    visit => is_blocked(track, stays, visit.number),
+    visit => is_blocked(track, stays, visit.place.number)
+      and departs_first(stays, visit.place.number, i),
+    visit => is_blocked(track, stays, visit.place.number),
   )
 }
 
@@ -257,7 +259,7 @@ proof fn one_more_is_reported(
   require are_visits(visits, track, stays) and is_permutation(by_departure, visits)
   require are_in_turn(by_departure, track, stays) and 0 <= at < by_departure.size
   require are_reported_so_far(conflicts, by_departure[..at], track, stays)
-  require is_finding(found, track, stays, by_departure[at].number)
+  require is_finding(found, track, stays, by_departure[at].place.number)
   claim are_reported_so_far(
     if found is some(conflict) { conflicts + [conflict] } else { conflicts },
     by_departure[..at + 1],
@@ -281,7 +283,7 @@ proof fn all_are_reported(
 
   count_by_number(
     visits,
-    visit => is_blocked(track, stays, visit.number),
+    visit => is_blocked(track, stays, visit.place.number),
     i => is_blocked(track, stays, i),
   )
 }
