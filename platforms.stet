@@ -1,4 +1,4 @@
-// Checks that a timetable never puts two trains where both can't fit.
+// Checks that a timetable never puts two trains where both can't fit, or where one can't get out.
 
 pub module
 
@@ -32,7 +32,7 @@ pub type OccupationFault = timetable.OccupationFault
 // A third public function could offer permissive working without the mark, so none may reach the
 // code that judges a track or makes an entry cautious.
 claim never uses rules.breach except [check, check_permissive]
-claim never uses blocking.conflicts_on except [check, check_permissive]
+claim never uses blocking.find_blocked except [check, check_permissive]
 claim never uses entry.with_caution except [check_permissive]
 
 // Checks a timetable under the normal rule, that a track holds one train at a time. A train also

@@ -7,7 +7,7 @@ import ./results { Conflict, Stay }
 import ./timetable { End, Seconds, Track, end_meant }
 
 // Returns a conflict for each blocked departure, earliest first, and then in the order given.
-pub fn conflicts_on(track: Track, stays: [Stay]) -> List<Conflict> {
+pub fn find_blocked(track: Track, stays: [Stay]) -> List<Conflict> {
   proved require every stay in stays { timetable.has_valid_ends(stay.occupation, track) }
   claim are_the_blocked(result, track, stays)
   claim every conflict in result {

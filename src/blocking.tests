@@ -18,7 +18,7 @@ fn blocked(end: End, take trains: List<Text>, from: Int, until: Int) -> Conflict
   Conflict { track: "1", trains, from, until, breach: :blocked(end) }
 }
 
-expect conflicts_on(track, []) == []
+expect find_blocked(track, []) == []
 
 test "the trains in the way are listed nearest first, whichever end they entered by" {
   // From west to east, they stand as D, B, A, C, E.
@@ -29,8 +29,8 @@ test "the trains in the way are listed nearest first, whichever end they entered
     stay("C", 20, 800, :east, :east),
   ]
 
-  expect conflicts_on(track, others + [stay("D", 30, 100, :west, :west)]) == []
-  expect conflicts_on(track, others + [stay("D", 30, 100, :west, :east)])
+  expect find_blocked(track, others + [stay("D", 30, 100, :west, :west)]) == []
+  expect find_blocked(track, others + [stay("D", 30, 100, :west, :east)])
     == [blocked(:east, ["D", "B", "A", "C", "E"], 100, 900)]
 }
 
@@ -41,7 +41,7 @@ test "a blocked train is taken to have left on time" {
     stay("C", 20, 300, :west, :west),
   ]
 
-  expect conflicts_on(track, stays)
+  expect find_blocked(track, stays)
     == [blocked(:west, ["B", "C"], 100, 300), blocked(:west, ["A", "C"], 200, 300)]
 }
 
@@ -52,19 +52,19 @@ test "trains that are blocked in the same second come in the order given, and le
     stay("A", 0, 100, :west, :west),
   ]
 
-  expect conflicts_on(track, stays)
+  expect find_blocked(track, stays)
     == [blocked(:west, ["B", "C"], 100, 300), blocked(:west, ["A", "C"], 100, 300)]
 }
 
 test "trains may part in the same second, each by the end that it's nearer to" {
   stays = [stay("A", 0, 100, :west, :east), stay("B", 10, 100, :west, :west)]
-  expect conflicts_on(track, stays) == []
+  expect find_blocked(track, stays) == []
 }
 
 test "a train that's repeated counts each time" {
   (first, second) = (stay("A", 0, 100, :west, :west), stay("A", 10, 200, :west, :west))
   conflict = blocked(:west, ["A", "A", "A"], 100, 200)
-  expect conflicts_on(track, [first, first, second, second]) == [conflict, conflict]
+  expect find_blocked(track, [first, first, second, second]) == [conflict, conflict]
 }
 
 test "the first and last of all times are checked" {
@@ -75,7 +75,7 @@ test "the first and last of all times are checked" {
     stay("C", last - 1, last, :east, :west),
   ]
 
-  expect conflicts_on(track, stays) == [
+  expect find_blocked(track, stays) == [
     blocked(:west, ["A", "B"], first + 1, last),
     blocked(:east, ["B", "C"], last, last),
     blocked(:west, ["C", "B"], last, last),

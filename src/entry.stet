@@ -97,7 +97,7 @@ fn Timeline.of(occupations: [Occupation]) -> Timeline {
 
 // Counts the trains that have arrived by this time and haven't yet departed.
 fn Timeline.standing_at(self, time: Seconds) -> Int {
-  proved require are_in_order(@arrivals) and are_in_order(@departures)
+  proved require are_ascending(@arrivals) and are_ascending(@departures)
   claim result == up_to(@arrivals, time) - up_to(@departures, time)
 
   arrived = @arrivals.partition_point(arrival => arrival <= time)

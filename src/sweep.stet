@@ -1,4 +1,5 @@
-// Finds one track's conflicts, by following who holds it from each change to the next.
+// Finds the stretches of time in which one track's trains overlap or are too long, by following who
+// holds it from each change to the next.
 
 part proofs/sweep
 
@@ -6,8 +7,8 @@ import ./results { Conflict, Stay }
 import ./rules { Working }
 import ./timetable { Seconds, Track }
 
-// Returns the conflicts among one track's stays, earliest first. The stays may be in any order.
-pub fn conflicts_on(track: Track, stays: [Stay], working: Working) -> List<Conflict> {
+// Returns a conflict for each such stretch, earliest first. The stays may be in any order.
+pub fn find_stretches(track: Track, stays: [Stay], working: Working) -> List<Conflict> {
   proved require every stay in stays { stay.start < stay.occupation.departure }
   claim every conflict in result { is_real(conflict, track, stays, working) }
   claim every conflict in result { is_one_stretch(conflict, stays) }

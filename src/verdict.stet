@@ -22,10 +22,10 @@ pub fn judge(tracks: [Track], take stays: List<Stay>, working: Working) -> Verdi
   by_track = stays.group_by(stay => stay.occupation.track)
   var conflicts = List<Conflict>()
   for at, track in tracks {
-    invariant are_real(conflicts, tracks, stays, working)
+    invariant are_stretches_or_blocked(conflicts, tracks, stays, working)
     invariant are_complete(conflicts, tracks[..at], stays, working)
-    invariant list_the_blocked(conflicts, tracks[..at], stays, working)
-    invariant are_in_order(conflicts, tracks)
+    invariant each_track_lists_its_blocked(conflicts, tracks[..at], stays, working)
+    invariant are_by_track_and_time(conflicts, tracks)
     invariant every conflict in conflicts {
       any done in tracks[..at] { done.name == conflict.track }
     }
@@ -42,6 +42,7 @@ pub fn judge(tracks: [Track], take stays: List<Stay>, working: Working) -> Verdi
   if conflicts.is_empty() { :clear(stays) } else { :conflicts(conflicts) }
 }
 
+// Returns all of one track's conflicts, of both kinds, by the times at which they begin.
 fn conflicts_on(track: Track, stays: [Stay], working: Working) -> List<Conflict> {
   proved require every stay in stays {
     stay.start < stay.occupation.departure and timetable.has_valid_ends(stay.occupation, track)
@@ -49,12 +50,12 @@ fn conflicts_on(track: Track, stays: [Stay], working: Working) -> List<Conflict>
 
   claim is_right_on(track, result, stays, working)
 
-  stretches = sweep.conflicts_on(track, stays, working)
+  stretches = sweep.find_stretches(track, stays, working)
 
   // Without permissive entry, a train in another's way has already been reported as an overlap.
   if working is :exclusive or track.open_ends is none { return stretches }
 
-  blocked = blocking.conflicts_on(track, stays)
+  blocked = blocking.find_blocked(track, stays)
   merged = merge(stretches, blocked)
   proof merged_is_right(merged, stretches, blocked, track, stays)
   merged
@@ -90,28 +91,41 @@ fn merge(stretches: [Conflict], blocked: [Conflict]) -> List<Conflict> {
 pub spec fn is_right(verdict: Verdict, tracks: [Track], stays: [Stay], working: Working) -> Bool {
   match verdict {
     :clear(returned) => returned == stays
-      and list_the_blocked([], tracks, stays, working)
+      and each_track_lists_its_blocked([], tracks, stays, working)
       and every track in tracks {
         every time: Seconds {
           rules.is_allowed(track, sweep.holding(on_track(stays, track), time), working)
         }
       }
     :conflicts(conflicts) => conflicts.size > 0
-      and are_real(conflicts, tracks, stays, working)
+      and are_stretches_or_blocked(conflicts, tracks, stays, working)
       and are_complete(conflicts, tracks, stays, working)
-      and list_the_blocked(conflicts, tracks, stays, working)
-      and are_in_order(conflicts, tracks)
+      and each_track_lists_its_blocked(conflicts, tracks, stays, working)
+      and are_by_track_and_time(conflicts, tracks)
   }
 }
 
-spec fn are_real(conflicts: [Conflict], tracks: [Track], stays: [Stay], working: Working) -> Bool {
+spec fn are_stretches_or_blocked(
+  conflicts: [Conflict],
+  tracks: [Track],
+  stays: [Stay],
+  working: Working,
+) -> Bool {
   every conflict in conflicts {
-    any track in tracks { is_real(conflict, track, on_track(stays, track), working) }
+    any track in tracks {
+      is_stretch_or_blocked(conflict, track, on_track(stays, track), working)
+    }
   }
 }
 
-// `list_the_blocked` says the rest about a blocked train's conflict.
-spec fn is_real(conflict: Conflict, track: Track, stays: [Stay], working: Working) -> Bool {
+// The conflict is one of this track's real stretches, or else says that a train is blocked there.
+// Whether one really is blocked is left to `lists_the_blocked`.
+spec fn is_stretch_or_blocked(
+  conflict: Conflict,
+  track: Track,
+  stays: [Stay],
+  working: Working,
+) -> Bool {
   if conflict.breach is :blocked(_) { return conflict.track == track.name }
   sweep.is_real(conflict, track, stays, working)
     and sweep.is_one_stretch(conflict, stays)
@@ -131,7 +145,7 @@ spec fn are_complete(
   }
 }
 
-pub spec fn list_the_blocked(
+pub spec fn each_track_lists_its_blocked(
   conflicts: [Conflict],
   tracks: [Track],
   stays: [Stay],
@@ -159,8 +173,7 @@ pub spec fn blocked_on(conflicts: [Conflict], track: Track) -> [Conflict] {
   conflicts.filter(conflict => conflict.track == track.name and conflict.breach is :blocked(_))
 }
 
-// In the order of the tracks, and then of time.
-spec fn are_in_order(conflicts: [Conflict], tracks: [Track]) -> Bool {
+spec fn are_by_track_and_time(conflicts: [Conflict], tracks: [Track]) -> Bool {
   every j, later in conflicts {
     every i in 0..j { comes_before(conflicts[i], later, tracks) }
   }

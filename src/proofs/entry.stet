@@ -15,14 +15,14 @@ spec fn up_to(times: [Int], limit: Int) -> Int { times.count(time => time <= lim
 
 // This stands in for `is_sorted`, which is code, and so can't be called from a `proved require`
 // without making a user's build doubt that it returns.
-spec fn are_in_order(times: [Int]) -> Bool { times.sorted((a, b) => a < b) }
+spec fn are_ascending(times: [Int]) -> Bool { times.sorted((a, b) => a < b) }
 
 spec fn meets(own: Occupation, other: Occupation) -> Bool {
   other.track == own.track and other.arrival <= own.arrival < other.departure
 }
 
 spec fn Timeline.counts(self, occupations: [Occupation]) -> Bool {
-  are_in_order(@arrivals) and are_in_order(@departures) and every time: Seconds {
+  are_ascending(@arrivals) and are_ascending(@departures) and every time: Seconds {
     up_to(@arrivals, time) - up_to(@departures, time) == standing(occupations, time)
   }
 }

@@ -124,7 +124,7 @@ proof fn warnings_are_exact(
 
 proof fn unblocked_trains_get_out(tracks: [Track], occupations: [Occupation], stays: [Stay]) {
   require timetable.is_valid(tracks, occupations) and covers(stays, occupations)
-  require verdict.list_the_blocked([], tracks, stays, :permissive)
+  require verdict.each_track_lists_its_blocked([], tracks, stays, :permissive)
   claim trains_get_in_and_out(tracks, occupations)
 
   prove every track in tracks {

@@ -10,7 +10,7 @@ spec fn are_in_time_order(conflicts: [Conflict]) -> Bool {
 
 // This is `is_right`, for one track.
 spec fn is_right_on(track: Track, conflicts: [Conflict], stays: [Stay], working: Working) -> Bool {
-  (every conflict in conflicts { is_real(conflict, track, stays, working) })
+  (every conflict in conflicts { is_stretch_or_blocked(conflict, track, stays, working) })
     and (every time: Seconds {
       sweep.is_allowed_or_reported(conflicts, track, stays, working, time)
     })
@@ -25,7 +25,7 @@ spec fn are_the_stretches(
   working: Working,
 ) -> Bool {
   (every conflict in conflicts {
-    conflict.breach is not :blocked(_) and is_real(conflict, track, stays, working)
+    conflict.breach is not :blocked(_) and is_stretch_or_blocked(conflict, track, stays, working)
   })
     and (every time: Seconds {
       sweep.is_allowed_or_reported(conflicts, track, stays, working, time)
@@ -93,10 +93,10 @@ proof fn one_more_track(
     any done in tracks[..at] { done.name == conflict.track }
   }
 
-  require list_the_blocked(conflicts, tracks[..at], stays, working)
+  require each_track_lists_its_blocked(conflicts, tracks[..at], stays, working)
   require every conflict in found { conflict.track == tracks[at].name }
   require lists_the_blocked(found, tracks[at], on_track(stays, tracks[at]), working)
-  claim list_the_blocked(conflicts + found, tracks[..at + 1], stays, working)
+  claim each_track_lists_its_blocked(conflicts + found, tracks[..at + 1], stays, working)
 
   prove blocked_on(conflicts, tracks[at]).size == 0
 }
