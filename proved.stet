@@ -3,7 +3,7 @@
 
 must be proved
 
-part src/proofs/exits, src/proofs/harm, src/proofs/reports
+part proved/common, proved/exits, proved/fit, proved/portions, proved/reports
 
 import ./platforms { Conflict, End, Occupation, Seconds, Stay, Track, Verdict }
 

@@ -60,6 +60,26 @@ pub fn find_blocked(track: Track, stays: [Stay]) -> List<Conflict> {
   conflicts
 }
 
+// This proves a rule that must always hold: no different train stands between two portions of one,
+// even in a timetable with conflicts. Stays i and j are the portions, and k is nearer to an end
+// than both or than neither, in the very order that `find_blocked` is proved to judge by.
+// Nothing has to call it, since a public lemma is proved for all arguments.
+pub proof fn portions_stand_together(
+  track: Track,
+  stays: [Stay],
+  end: End,
+  i: Int,
+  j: Int,
+  k: Int,
+) {
+  require 0 <= i < stays.size and 0 <= j < stays.size and 0 <= k < stays.size
+  require track.open_ends is not none
+  require every stay in stays { timetable.has_valid_ends(stay.occupation, track) }
+  require portions.are_one_train(track, stays[i].occupation, stays[j].occupation)
+  require not portions.are_one_train(track, stays[i].occupation, stays[k].occupation)
+  claim stands_nearer(track, stays, end, k, i) == stands_nearer(track, stays, end, k, j)
+}
+
 // A stay with both of its ends filled in, and its place in the order of entry.
 type Visit {
   place: Place,
@@ -194,21 +214,4 @@ spec fn stands_nearer(track: Track, stays: [Stay], end: End, i: Int, j: Int) -> 
     } else {
       end_meant(track, b.enters_by) != end
     }
-}
-
-// No different train stands between two portions of one train, even in a timetable with conflicts.
-pub proof fn portions_stand_together(
-  track: Track,
-  stays: [Stay],
-  end: End,
-  i: Int,
-  j: Int,
-  k: Int,
-) {
-  require 0 <= i < stays.size and 0 <= j < stays.size and 0 <= k < stays.size
-  require track.open_ends is not none
-  require every stay in stays { timetable.has_valid_ends(stay.occupation, track) }
-  require portions.are_one_train(track, stays[i].occupation, stays[j].occupation)
-  require not portions.are_one_train(track, stays[i].occupation, stays[k].occupation)
-  claim stands_nearer(track, stays, end, k, i) == stands_nearer(track, stays, end, k, j)
 }

@@ -1,22 +1,6 @@
-// How the laws in proved.stet follow from what the two checks claim.
+// How the laws about fit and overlap in proved.stet follow from what the two checks claim.
 
 part of proved
-
-import ../rules { Working }
-import ../sweep
-import ../timetable
-import ../verdict
-
-// The stays are these occupations, and each begins no later than its train arrives.
-spec fn covers(stays: [Stay], occupations: [Occupation]) -> Bool {
-  stays.size == occupations.size and every i, stay in stays {
-    stay.occupation == occupations[i] and stay.start <= stay.occupation.arrival
-  }
-}
-
-spec fn holders(stays: [Stay], track: Track, time: Int) -> [Stay] {
-  sweep.holding(verdict.on_track(stays, track), time)
-}
 
 spec fn always_allowed(tracks: [Track], stays: [Stay], working: Working) -> Bool {
   every track in tracks {

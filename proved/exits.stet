@@ -2,8 +2,6 @@
 
 part of proved
 
-import ../blocking
-
 spec fn are_valid_on(track: Track, stays: [Stay]) -> Bool {
   every stay in stays {
     stay.occupation.track == track.name
@@ -103,25 +101,6 @@ proof fn warning_is_exact(conflicts: [Conflict], track: Track, stays: [Stay], ti
   prove warn_at(conflicts, track, time) == any conflict in blocked { conflict.from == time }
 }
 
-proof fn warnings_are_exact(
-  found: Verdict,
-  tracks: [Track],
-  occupations: [Occupation],
-  stays: [Stay],
-) {
-  require timetable.is_valid(tracks, occupations) and covers(stays, occupations)
-  require stays.size <= Size.max_items() and verdict.is_right(found, tracks, stays, :permissive)
-  claim warn_of_just_the_collisions(listed(found), tracks, stays)
-
-  prove every track in tracks {
-    every time: Seconds {
-      warn_at(listed(found), track, time) == any_collide(track, stays, time)
-    }
-  } by {
-    warning_is_exact(listed(found), track, stays, time)
-  }
-}
-
 proof fn unblocked_trains_get_out(tracks: [Track], occupations: [Occupation], stays: [Stay]) {
   require timetable.is_valid(tracks, occupations) and covers(stays, occupations)
   require verdict.each_track_lists_its_blocked([], tracks, stays, :permissive)
@@ -138,38 +117,4 @@ proof fn unblocked_trains_get_out(tracks: [Track], occupations: [Occupation], st
   } by {
     warning_is_exact([], track, stays, min(a.departure, b.departure))
   }
-}
-
-proof fn portions_get_out_together(tracks: [Track], occupations: [Occupation]) {
-  require timetable.is_valid(tracks, occupations) and trains_get_in_and_out(tracks, occupations)
-  claim portions_can_stay_together(tracks, occupations)
-
-  prove every track in tracks {
-    every i, a in occupations {
-      every j, b in occupations {
-        every k, other in occupations {
-          if are_portions(track, a, b) and not are_portions(track, a, other) {
-            enters_before(track, occupations, i, k) == enters_before(track, occupations, j, k)
-              and enters_before(track, occupations, k, i) != enters_before(track, occupations, i, k)
-              and enters_before(track, occupations, k, j) != enters_before(track, occupations, j, k)
-          }
-        }
-      }
-    }
-  } by {
-    portions_enter_together(track, occupations, i, j, k)
-  }
-}
-
-proof fn portions_enter_together(track: Track, occupations: [Occupation], i: Int, j: Int, k: Int) {
-  require 0 <= i < occupations.size and 0 <= j < occupations.size and 0 <= k < occupations.size
-  claim if are_portions(track, occupations[i], occupations[j])
-      and not are_portions(track, occupations[i], occupations[k]) {
-    enters_before(track, occupations, i, k) == enters_before(track, occupations, j, k)
-  }
-}
-
-proof fn none_is_blocked(found: Verdict, tracks: [Track], stays: [Stay]) {
-  require stays.size <= Size.max_items() and verdict.is_right(found, tracks, stays, :exclusive)
-  claim every conflict in listed(found) { conflict.breach is not :blocked(_) }
 }

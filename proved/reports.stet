@@ -1,8 +1,6 @@
-// How the laws about conflicts in proved.stet follow from what the two checks claim.
+// How the laws about reports in proved.stet follow from what the two checks claim.
 
 part of proved
-
-import ../entry
 
 proof fn entry_laws_fix_the_stays(
   tracks: [Track],
@@ -17,10 +15,6 @@ proof fn entry_laws_fix_the_stays(
       and only_followers_are_cautious(tracks, stays) {
     stays == adjusted
   }
-}
-
-spec fn listed(found: Verdict) -> [Conflict] {
-  if found is :conflicts(conflicts) { conflicts } else { [] }
 }
 
 spec fn is_broken(track: Track, stays: [Stay], working: Working, time: Int) -> Bool {
@@ -58,4 +52,28 @@ proof fn one_filter_is_two(track: Track, stays: [Stay], time: Int) {
   claim stays_on(track, stays, time) == holders(stays, track, time)
 
   if stays.size > 0 { one_filter_is_two(track, stays[..stays.size - 1], time) }
+}
+
+proof fn none_is_blocked(found: Verdict, tracks: [Track], stays: [Stay]) {
+  require stays.size <= Size.max_items() and verdict.is_right(found, tracks, stays, :exclusive)
+  claim every conflict in listed(found) { conflict.breach is not :blocked(_) }
+}
+
+proof fn warnings_are_exact(
+  found: Verdict,
+  tracks: [Track],
+  occupations: [Occupation],
+  stays: [Stay],
+) {
+  require timetable.is_valid(tracks, occupations) and covers(stays, occupations)
+  require stays.size <= Size.max_items() and verdict.is_right(found, tracks, stays, :permissive)
+  claim warn_of_just_the_collisions(listed(found), tracks, stays)
+
+  prove every track in tracks {
+    every time: Seconds {
+      warn_at(listed(found), track, time) == any_collide(track, stays, time)
+    }
+  } by {
+    warning_is_exact(listed(found), track, stays, time)
+  }
 }
