@@ -53,7 +53,7 @@ proof fn collisions_with_one_are_on_track(track: Track, stays: [Stay], b: Stay, 
   others = stays[..stays.size - 1]
   own = verdict.on_track(others, track)
   collisions_with_one_are_on_track(track, others, b, time)
-  overtaking_is_on_track(track, others, last.occupation, b.occupation)
+  reversal_is_on_track(track, others, last.occupation, b.occupation)
 
   // The last stay adds the same collision to both lists, or none.
   one_more_collides_with(track, others, last, b, time)
@@ -65,14 +65,14 @@ proof fn one_more_collides_with(track: Track, stays: [Stay], last: Stay, b: Stay
     == (any_collide_with(track, stays, b, time) or collide(track, stays, last, b, time))
 }
 
-proof fn overtaking_is_on_track(track: Track, earlier: [Stay], a: Occupation, b: Occupation) {
-  claim overtakes(track, earlier.map(stay => stay.occupation), a, b)
-    == overtakes(track, verdict.on_track(earlier, track).map(stay => stay.occupation), a, b)
+proof fn reversal_is_on_track(track: Track, earlier: [Stay], a: Occupation, b: Occupation) {
+  claim enter_in_reverse(track, earlier.map(stay => stay.occupation), a, b)
+    == enter_in_reverse(track, verdict.on_track(earlier, track).map(stay => stay.occupation), a, b)
 
   last = earlier.last() else return
   others = earlier[..earlier.size - 1]
   own = verdict.on_track(others, track)
-  overtaking_is_on_track(track, others, a, b)
+  reversal_is_on_track(track, others, a, b)
   one_more_leads(track, others, last, a, b)
   one_more_leads(track, own, last, a, b)
   prove earlier == others + [last]
@@ -83,8 +83,8 @@ proof fn one_more_leads(track: Track, stays: [Stay], last: Stay, a: Occupation, 
     and are_portions(track, b, last.occupation)
     and every stay in stays + [last] { not are_portions(track, a, stay.occupation) }
 
-  claim overtakes(track, (stays + [last]).map(stay => stay.occupation), a, b)
-    == (overtakes(track, stays.map(stay => stay.occupation), a, b) or last_leads)
+  claim enter_in_reverse(track, (stays + [last]).map(stay => stay.occupation), a, b)
+    == (enter_in_reverse(track, stays.map(stay => stay.occupation), a, b) or last_leads)
 }
 
 proof fn warning_is_exact(conflicts: [Conflict], track: Track, stays: [Stay], time: Int) {

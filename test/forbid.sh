@@ -33,7 +33,7 @@ done
 # The code behind the marked check can't be reached in its place.
 write_program rail/platforms/src/verdict 'verdict.judge([], [], :permissive) is :clear(_)'
 expect_refused "unknown-module: .* isn't public"
-write_program rail/platforms/proved 'proved.stays_when_sharing([], []) is none'
+write_program rail/platforms/proved 'proved.fit_when_sharing([], []) is none'
 expect_refused 'not-listed: .* is private'
 
 # The claims that keep other functions away from that code are in the one public module.
