@@ -31,7 +31,6 @@ pub fn find_blocked(track: Track, stays: [Stay]) -> List<Conflict> {
   for at, leaving in by_departure {
     // `present` has the trains that hold the track just before `now`, the latest departure so far.
     invariant 0 <= started <= by_start.size and present == still_there(by_start[..started], now)
-    invariant every visit in by_departure[at..] { now <= visit.departure }
 
     // Each blocked departure so far has been reported in its turn, and nothing else has.
     invariant are_reported_so_far(conflicts, by_departure[..at], track, stays)

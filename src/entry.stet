@@ -29,8 +29,9 @@ pub fn with_caution(tracks: [Track], occupations: [Occupation]) -> List<Stay> {
   by_track = traffic_by_track(tracks, occupations)
   var stays = List<Stay>()
   for i, occupation in occupations {
+    // Each occupation so far has its stay, with the start that the rule gives it.
     invariant stays.size == i
-    invariant every j, stay in stays { is_adjusted(stay, tracks, occupations, j) }
+      and every j, stay in stays { is_adjusted(stay, tracks, occupations, j) }
 
     traffic = by_track.get(occupation.track) else panic("the track was validated")
     Traffic { track, timeline, tally } = traffic
@@ -38,7 +39,6 @@ pub fn with_caution(tracks: [Track], occupations: [Occupation]) -> List<Stay> {
 
     // Those that stand there include the train's own portions, so any more are other trains.
     is_cautious = timeline.standing_at(occupation.arrival) > tally.portions_in(occupation, track)
-    prove is_cautious == enters_occupied(track, occupations, i)
     start = occupation.arrival - if is_cautious { track.cautious_entry } else { 0 }
     stays.push(Stay { occupation, start, is_cautious })
   }
@@ -64,8 +64,6 @@ fn traffic_by_track(tracks: [Track], occupations: [Occupation]) -> Map<Text, Tra
     invariant every done in tracks[..at] {
       if groups.has(done.name) { by_track.has(done.name) }
     }
-
-    invariant every name, traffic in by_track { traffic.is_for(name, tracks, occupations) }
 
     if groups.get(track.name) is some(group) {
       prove group == on_track(occupations, track.name)
@@ -103,9 +101,9 @@ fn Timeline.standing_at(self, time: Seconds) -> Int {
   arrived = @arrivals.partition_point(arrival => arrival <= time)
   departed = @departures.partition_point(departure => departure <= time)
 
-  // In a sorted list, each of those positions is also a count.
+  // In a sorted list, such a position is also a count.
   proof count_is_position(@arrivals, arrived, time)
-  proof count_is_position(@departures, departed, time)
+  proof count_is_position(@departures, departed, time)  // The same goes for the departures.
   arrived - departed
 }
 

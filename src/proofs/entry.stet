@@ -67,7 +67,6 @@ proof fn traffic_tells_if_occupied(
   spec departed = up_to(traffic.timeline.departures, own.arrival)
   claim count > 0 and (arrived - departed > count) == enters_occupied(traffic.track, occupations, i)
 
-  prove on_track(occupations, own.track).has(own)
   more_than_its_portions_means_another(traffic.track, occupations, i)
 }
 
